@@ -1,0 +1,18 @@
+# Notes
+
+## Open questions
+SPEC.md is a short brief. These are the choices that its owner may want to change.
+
+- **Is length in scope?** The brief names only the bust, waist and hip, so hems and sleeves are neither measured nor priced.
+- **Can a size be too large?** The brief only limits letting out. Here the workroom may also say how far each seam can be taken in, and a size that needs more is refused. If it gives no limit, there is none.
+- **Is a tiny difference worth altering?** The brief says that changes add up to the difference, so even 1 mm is altered and charged.
+- **What makes one size better than another?** The price of its alterations and fittings. The gown's own price is taken to be the same in every size, and so is the spare fabric.
+
+## Rules that must always hold
+1. No seam is let out by more than its spare fabric, or taken in past its limit.
+2. The altered gown fits: at the bust, the waist and the hip, the seam changes add up to the difference between the bride and the size, to the millimeter.
+3. Each size is either quoted or refused, and it's refused only if its seams can't make up a difference.
+4. A piece of lace is lifted and replaced once if any alteration lies beneath it, and isn't charged otherwise.
+5. The tasks can be done in the order given: lace comes off before a seam is opened, and goes back after it's closed.
+6. A quote's price is the sum of its tasks, and no size is ranked ahead of a cheaper one.
+7. The gown stays symmetrical: a left seam and its right twin change by the same amount, to within 1 mm.

@@ -1,0 +1,1 @@
+// Chooses the size of a wedding gown to order, and plans its alterations.
