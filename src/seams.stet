@@ -1,0 +1,71 @@
+// A gown's seams, and how far they can be changed.
+
+import ./sizes { Difference, Level, Millimeters }
+
+// The part of a seam that crosses the bust, the waist or the hip. Its amounts are changes to the
+// gown's girth, so 10 mm to spare on both sides of the stitching is a `spare_mm` of 20.
+pub data Section {
+  // The most that this section can be let out.
+  spare_mm: Millimeters,
+  // The most that it can be taken in without spoiling the gown, if there's a limit.
+  take_in_limit_mm: Millimeters?,
+}
+
+// A seam, or a pair of them. It has a section at each level where it can be altered.
+pub data Seam {
+  name: Text,
+  // Whether this stands for a left and a right seam, which are always altered together. A section's
+  // millimeters are then for each of the two.
+  is_pair: Bool,
+  bust: Section?,
+  waist: Section?,
+  hip: Section?,
+}
+
+pub fn Seam.at(self, level: Level) -> Section? {
+  match level {
+    :bust => @bust
+    :waist => @waist
+    :hip => @hip
+  }
+}
+
+// An amount that a seam or a pair can move, whichever the direction.
+pub type Room = Int where 0 <= it <= 2 * 65_535
+
+// Returns how far this seam or pair can move in the direction of `difference`.
+pub fn Seam.room(self, level: Level, difference: Difference) -> Room {
+  section = @at(level) else return 0
+  one_seam = if difference > 0 {
+    Int(section.spare_mm)
+  } else if section.take_in_limit_mm is some(limit) {
+    Int(limit)
+  } else {
+    -difference
+  }
+
+  if @is_pair { 2 * one_seam } else { one_seam }
+}
+
+// A level at which all of the seams together can't make up the difference.
+pub data Shortfall {
+  level: Level,
+  // Positive if the gown would have to be let out, and negative if it would have to be taken in.
+  needed_mm: Int,
+  // How far the seams can move in that direction.
+  available_mm: Int,
+}
+
+Shortfall is Shown {
+  fn text(self) -> Text {
+    direction = if @needed_mm > 0 { "let out" } else { "taken in" }
+    need = "the {@level.name} would have to be {direction} by {@needed_mm.abs()} mm"
+    "{need}, and the seams allow {@available_mm} mm"
+  }
+}
+
+pub fn find_shortfall(seams: [Seam], level: Level, difference: Difference) -> Shortfall? {
+  available_mm = seams.sum(seam => seam.room(level, difference))
+  if difference.abs() <= available_mm { return none }
+  Shortfall { level, needed_mm: difference, available_mm }
+}

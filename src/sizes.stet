@@ -1,0 +1,33 @@
+// A bride's measurements, and the sizes that they're compared with.
+
+// A height at which both the bride and the gown are measured.
+pub type Level = bust | waist | hip
+
+pub type Millimeters = u16
+
+// A measurement around the body. A zero is rejected, since it means that nobody took it.
+pub type Girth = Millimeters where it > 0
+
+pub data Measurements { bust: Girth, waist: Girth, hip: Girth }
+
+// One row of a maker's chart.
+pub data ChartSize {
+  name: Text,
+  // The body that this size fits with no alterations. These aren't the garment's own measurements.
+  fits: Measurements,
+}
+
+pub fn Measurements.at(self, level: Level) -> Girth {
+  match level {
+    :bust => @bust
+    :waist => @waist
+    :hip => @hip
+  }
+}
+
+// How much a size has to grow at one level. It's negative if the size has to shrink.
+pub type Difference = Int where -65_535 <= it <= 65_535
+
+pub fn ChartSize.difference(self, bride: Measurements, level: Level) -> Difference {
+  Int(bride.at(level)) - @fits.at(level)
+}
