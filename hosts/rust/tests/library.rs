@@ -1,0 +1,24 @@
+//! Checks that the library's answers and errors reach Rust intact.
+use stet_gown::{advise, Level, Measurements, Shortfall};
+use workroom::sample_gown;
+
+const BRIDE: Measurements = Measurements { bust: 915, waist: 735, hip: 1005 };
+
+#[test]
+fn a_size_without_enough_spare_fabric_is_refused() {
+    let advice = advise(&BRIDE, &sample_gown()).unwrap();
+    assert_eq!(advice.refused[0].size.name, "8");
+    assert_eq!(
+        advice.refused[0].shortfalls,
+        [
+            Shortfall { level: Level::Bust, needed_mm: 50, available_mm: 46 },
+            Shortfall { level: Level::Waist, needed_mm: 75, available_mm: 46 },
+            Shortfall { level: Level::Hip, needed_mm: 65, available_mm: 40 },
+        ]
+    );
+}
+
+#[test]
+fn a_measurement_of_zero_is_rejected() {
+    assert!(advise(&Measurements { waist: 0, ..BRIDE }, &sample_gown()).is_err());
+}
