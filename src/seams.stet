@@ -1,5 +1,6 @@
 // A gown's seams, and how far they can be changed.
 
+import ./labor { Minutes }
 import ./sizes { Difference, Level, Millimeters }
 
 // The part of a seam that crosses the bust, the waist or the hip. Its amounts are changes to the
@@ -9,14 +10,20 @@ pub data Section {
   spare_mm: Millimeters,
   // The most that it can be taken in without spoiling the gown, if there's a limit.
   take_in_limit_mm: Millimeters?,
+  // How long it takes to move the stitching here by any amount, once the seam is open.
+  alter_minutes: Minutes,
 }
 
 // A seam, or a pair of them. It has a section at each level where it can be altered.
 pub data Seam {
   name: Text,
   // Whether this stands for a left and a right seam, which are always altered together. A section's
-  // millimeters are then for each of the two.
+  // millimeters are then for each of the two, and all minutes are for both together.
   is_pair: Bool,
+  // How long it takes to get at the seam, past any lining, boning or zipper.
+  open_minutes: Minutes,
+  // How long it takes to sew it for good, and put all of that back.
+  close_minutes: Minutes,
   bust: Section?,
   waist: Section?,
   hip: Section?,
@@ -29,6 +36,8 @@ pub fn Seam.at(self, level: Level) -> Section? {
     :hip => @hip
   }
 }
+
+pub fn Seam.label(self) -> Text { "the {@name} {if @is_pair { "seams" } else { "seam" }}" }
 
 // An amount that a seam or a pair can move, whichever the direction.
 pub type Room = Int where 0 <= it <= 2 * 65_535

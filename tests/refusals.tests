@@ -1,10 +1,10 @@
 import /gown { advise }
 import /src/seams { Seam, Section, Shortfall }
 import /src/sizes { Measurements }
-import ./samples { body, one_size, seam }
+import ./samples { body, one_size, seam, workroom }
 
 fn shortfalls(bride: Measurements, seams: List<Seam>) -> List<Shortfall> {
-  advice = advise(bride, one_size(seams))
+  advice = advise(bride, one_size(seams), workroom)
   expect advice.ranked.size + advice.refused.size == 1
   advice.refused.flat_map(refusal => refusal.shortfalls)
 }
@@ -31,7 +31,11 @@ test "spare fabric at one level is no help at another" {
 }
 
 test "a seam with no limit can be taken in by any amount" {
-  back = Seam { ..seam("back", 0), waist: Section { spare_mm: 0, take_in_limit_mm: none } }
+  back = Seam {
+    ..seam("back", 0),
+    waist: Section { spare_mm: 0, take_in_limit_mm: none, alter_minutes: 20 },
+  }
+
   expect shortfalls(body(900, 1, 1000), [back]) == []
 }
 

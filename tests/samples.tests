@@ -1,8 +1,19 @@
 // Gowns and brides that the tests share.
 
-import /gown { Gown }
+import /gown { Quote }
+import /src/alterations { Alteration }
+import /src/design { Gown }
+import /src/labor { Workroom }
 import /src/seams { Seam, Section }
 import /src/sizes { ChartSize, Girth, Measurements, Millimeters }
+
+// A minute of sewing costs a dollar, and a fitting costs $15.
+pub const workroom = Workroom {
+  sewing_rate: 6000,
+  fitting_rate: 3000,
+  fitting_minutes: 30,
+  baste_over_mm: 20,
+}
 
 pub fn body(bust: Girth, waist: Girth, hip: Girth) -> Measurements {
   Measurements { bust, waist, hip }
@@ -10,11 +21,28 @@ pub fn body(bust: Girth, waist: Girth, hip: Girth) -> Measurements {
 
 // Returns a seam that's the same at every level, and can be taken in by 30 mm.
 pub fn seam(name: Str, spare_mm: Millimeters, is_pair: Bool = false) -> Seam {
-  section = Section { spare_mm, take_in_limit_mm: 30 }
-  Seam { name, is_pair, bust: section, waist: section, hip: section }
+  section = Section { spare_mm, take_in_limit_mm: 30, alter_minutes: 20 }
+  Seam {
+    name,
+    is_pair,
+    open_minutes: 5,
+    close_minutes: 10,
+    bust: section,
+    waist: section,
+    hip: section,
+  }
 }
 
 // Returns a gown that's only made in one size, which fits a body of 900, 700 and 1000 mm.
 pub fn one_size(seams: List<Seam>) -> Gown {
   Gown { chart: [ChartSize { name: "10", fits: body(900, 700, 1000) }], seams }
+}
+
+pub fn alterations_in(quote: Quote) -> List<Alteration> {
+  quote.tasks.filter_map(task => if task.work is :alter(alteration) { alteration } else { none })
+}
+
+// Returns a line for each task, with its price.
+pub fn ticket(quote: Quote) -> List<Text> {
+  quote.tasks.map(task => "{task.description} = {task.price_cents}")
 }

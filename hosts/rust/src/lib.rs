@@ -1,5 +1,8 @@
 //! The part of a workroom's order program that asks the library which size to order.
-use stet_gown::{ChartSize, Gown, Measurements, Seam, Section};
+use stet_gown::{ChartSize, Gown, Measurements, Seam, Section, Workroom};
+
+pub const WORKROOM: Workroom =
+    Workroom { sewing_rate: 5500, fitting_rate: 4000, fitting_minutes: 45, baste_over_mm: 25 };
 
 /// Returns a fitted gown. A real order program would read this from its own records.
 pub fn sample_gown() -> Gown {
@@ -7,8 +10,8 @@ pub fn sample_gown() -> Gown {
         name: name.into(),
         fits: Measurements { bust, waist, hip },
     };
-    let section = |spare_mm, take_in_limit_mm| {
-        Some(Section { spare_mm, take_in_limit_mm: Some(take_in_limit_mm) })
+    let section = |spare_mm, take_in_limit_mm, alter_minutes| {
+        Some(Section { spare_mm, take_in_limit_mm: Some(take_in_limit_mm), alter_minutes })
     };
 
     Gown {
@@ -23,23 +26,29 @@ pub fn sample_gown() -> Gown {
             Seam {
                 name: "side".into(),
                 is_pair: true,
-                bust: section(12, 25),
-                waist: section(12, 25),
-                hip: section(15, 30),
+                open_minutes: 15,
+                close_minutes: 25,
+                bust: section(12, 25, 25),
+                waist: section(12, 25, 20),
+                hip: section(15, 30, 25),
             },
             Seam {
                 name: "princess".into(),
                 is_pair: true,
-                bust: section(6, 12),
-                waist: section(6, 15),
+                open_minutes: 30,
+                close_minutes: 45,
+                bust: section(6, 12, 50),
+                waist: section(6, 15, 35),
                 hip: None,
             },
             Seam {
                 name: "zipper".into(),
                 is_pair: false,
-                bust: section(10, 20),
-                waist: section(10, 20),
-                hip: section(10, 20),
+                open_minutes: 25,
+                close_minutes: 60,
+                bust: section(10, 20, 30),
+                waist: section(10, 20, 30),
+                hip: section(10, 20, 30),
             },
         ],
     }

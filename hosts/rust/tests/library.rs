@@ -1,12 +1,12 @@
 //! Checks that the library's answers and errors reach Rust intact.
 use stet_gown::{advise, Level, Measurements, Shortfall};
-use workroom::sample_gown;
+use workroom::{sample_gown, WORKROOM};
 
 const BRIDE: Measurements = Measurements { bust: 915, waist: 735, hip: 1005 };
 
 #[test]
 fn a_size_without_enough_spare_fabric_is_refused() {
-    let advice = advise(&BRIDE, &sample_gown()).unwrap();
+    let advice = advise(&BRIDE, &sample_gown(), &WORKROOM).unwrap();
     assert_eq!(advice.refused[0].size.name, "8");
     assert_eq!(
         advice.refused[0].shortfalls,
@@ -20,5 +20,5 @@ fn a_size_without_enough_spare_fabric_is_refused() {
 
 #[test]
 fn a_measurement_of_zero_is_rejected() {
-    assert!(advise(&Measurements { waist: 0, ..BRIDE }, &sample_gown()).is_err());
+    assert!(advise(&Measurements { waist: 0, ..BRIDE }, &sample_gown(), &WORKROOM).is_err());
 }

@@ -1,0 +1,7 @@
+// All that the workroom knows about a gown.
+
+import ./seams { Seam }
+import ./sizes { ChartSize }
+
+// One style of gown, from one maker. Its seams are the same in every size.
+pub data Gown { chart: List<ChartSize>, seams: List<Seam> }

@@ -1,0 +1,86 @@
+// Turns alterations into the workroom's tasks, in order and with their prices.
+
+import ./alterations { Alteration }
+import ./design { Gown }
+import ./labor { HourlyRate, Minutes, Workroom, price }
+
+// The bride comes in to have the changes pinned, to try them while they're only basted, and to try
+// the finished gown.
+pub type Fitting = pinning | basted | final
+
+// What a task does. A `seam` is a position in the gown's `seams`.
+pub type Work =
+  | fitting(Fitting)
+  | open_seam(seam: Size)
+  | alter(Alteration)
+  | close_seam(seam: Size)
+
+pub data Task {
+  work: Work,
+  // The work in English, for a ticket.
+  description: Text,
+  minutes: Minutes,
+  price_cents: Size,
+}
+
+// Returns the alterations with all the work that they cause, in the order that it's done.
+pub fn list_work(gown: Gown, alterations: [Alteration], is_basted: Bool) -> List<Work> {
+  var seams = List<Size>()
+  for at in 0..gown.seams.size {
+    if alterations.any(alteration => alteration.seam == at) { seams.push(at) }
+  }
+
+  var work = List<Work>()
+  if not alterations.is_empty() { work.push(:fitting(:pinning)) }
+  work += seams.map(at => Work.open_seam(at))
+  work += alterations.map(alteration => Work.alter(alteration))
+  if is_basted { work.push(:fitting(:basted)) }
+  work += seams.map(at => Work.close_seam(at))
+  work.push(:fitting(:final))
+  work
+}
+
+pub fn to_task(work: Work, gown: Gown, workroom: Workroom) -> Task {
+  minutes = minutes_for(work, gown, workroom)
+  price_cents = price(minutes, rate_for(work, workroom))
+  Task { work, description: describe(work, gown), minutes, price_cents }
+}
+
+fn minutes_for(work: Work, gown: Gown, workroom: Workroom) -> Minutes {
+  match work {
+    :fitting(_) => workroom.fitting_minutes
+    :open_seam(at) => gown.seams[at].open_minutes
+    :close_seam(at) => gown.seams[at].close_minutes
+    :alter(alteration) => {
+      section = gown.seams[alteration.seam].at(alteration.level)
+        else panic("only a section that exists is altered")
+      section.alter_minutes
+    }
+  }
+}
+
+fn rate_for(work: Work, workroom: Workroom) -> HourlyRate {
+  match work {
+    :fitting(_) => workroom.fitting_rate
+    :open_seam(_) | :alter(_) | :close_seam(_) => workroom.sewing_rate
+  }
+}
+
+fn describe(work: Work, gown: Gown) -> Text {
+  match work {
+    :fitting(:pinning) => "Fitting: pin the changes"
+    :fitting(:basted) => "Fitting: try the basted seams"
+    :fitting(:final) => "Fitting: try the finished gown"
+    :open_seam(at) => "Open {gown.seams[at].label()}"
+    :close_seam(at) => "Close {gown.seams[at].label()}"
+    :alter(Alteration { seam, level, change }) => {
+      verb = if change.total_mm() > 0 { "Let out" } else { "Take in" }
+      amount = match change {
+        :single(mm) => "{mm.abs()} mm"
+        :pair(left_mm, right_mm) => "{left_mm.abs()} mm left, {right_mm.abs()} mm right"
+      }
+
+      "{verb} {gown.seams[seam].label()} at the {level.name}: {amount}"
+    }
+  }
+}
