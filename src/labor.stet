@@ -9,6 +9,7 @@ pub type HourlyRate = u32
 
 pub data Workroom {
   sewing_rate: HourlyRate,
+  lace_rate: HourlyRate,
   fitting_rate: HourlyRate,
   // How long each fitting takes.
   fitting_minutes: Minutes,

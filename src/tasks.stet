@@ -8,12 +8,14 @@ import ./labor { HourlyRate, Minutes, Workroom, price }
 // the finished gown.
 pub type Fitting = pinning | basted | final
 
-// What a task does. A `seam` is a position in the gown's `seams`.
+// What a task does. A `seam` is a position in the gown's `seams`, and a `piece` in its `lace`.
 pub type Work =
   | fitting(Fitting)
+  | lift_lace(piece: Size)
   | open_seam(seam: Size)
   | alter(Alteration)
   | close_seam(seam: Size)
+  | replace_lace(piece: Size)
 
 pub data Task {
   work: Work,
@@ -30,12 +32,21 @@ pub fn list_work(gown: Gown, alterations: [Alteration], is_basted: Bool) -> List
     if alterations.any(alteration => alteration.seam == at) { seams.push(at) }
   }
 
+  var pieces = List<Size>()
+  for at, piece in gown.lace {
+    if alterations.any(each => piece.lies_over(gown.seams[each.seam], each.level)) {
+      pieces.push(at)
+    }
+  }
+
   var work = List<Work>()
   if not alterations.is_empty() { work.push(:fitting(:pinning)) }
+  work += pieces.map(at => Work.lift_lace(at))
   work += seams.map(at => Work.open_seam(at))
   work += alterations.map(alteration => Work.alter(alteration))
   if is_basted { work.push(:fitting(:basted)) }
   work += seams.map(at => Work.close_seam(at))
+  work += pieces.reversed().map(at => Work.replace_lace(at))
   work.push(:fitting(:final))
   work
 }
@@ -49,6 +60,8 @@ pub fn to_task(work: Work, gown: Gown, workroom: Workroom) -> Task {
 fn minutes_for(work: Work, gown: Gown, workroom: Workroom) -> Minutes {
   match work {
     :fitting(_) => workroom.fitting_minutes
+    :lift_lace(at) => gown.lace[at].lift_minutes
+    :replace_lace(at) => gown.lace[at].replace_minutes
     :open_seam(at) => gown.seams[at].open_minutes
     :close_seam(at) => gown.seams[at].close_minutes
     :alter(alteration) => {
@@ -62,6 +75,7 @@ fn minutes_for(work: Work, gown: Gown, workroom: Workroom) -> Minutes {
 fn rate_for(work: Work, workroom: Workroom) -> HourlyRate {
   match work {
     :fitting(_) => workroom.fitting_rate
+    :lift_lace(_) | :replace_lace(_) => workroom.lace_rate
     :open_seam(_) | :alter(_) | :close_seam(_) => workroom.sewing_rate
   }
 }
@@ -71,6 +85,8 @@ fn describe(work: Work, gown: Gown) -> Text {
     :fitting(:pinning) => "Fitting: pin the changes"
     :fitting(:basted) => "Fitting: try the basted seams"
     :fitting(:final) => "Fitting: try the finished gown"
+    :lift_lace(at) => "Lift the {gown.lace[at].name} lace"
+    :replace_lace(at) => "Replace the {gown.lace[at].name} lace"
     :open_seam(at) => "Open {gown.seams[at].label()}"
     :close_seam(at) => "Close {gown.seams[at].label()}"
     :alter(Alteration { seam, level, change }) => {

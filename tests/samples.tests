@@ -4,12 +4,14 @@ import /gown { Quote }
 import /src/alterations { Alteration }
 import /src/design { Gown }
 import /src/labor { Workroom }
+import /src/lace { Lace, Place }
 import /src/seams { Seam, Section }
-import /src/sizes { ChartSize, Girth, Measurements, Millimeters }
+import /src/sizes { ChartSize, Girth, Level, Measurements, Millimeters }
 
-// A minute of sewing costs a dollar, and a fitting costs $15.
+// A minute of sewing costs $1, a minute of lace work costs $2, and a fitting costs $15.
 pub const workroom = Workroom {
   sewing_rate: 6000,
+  lace_rate: 12_000,
   fitting_rate: 3000,
   fitting_minutes: 30,
   baste_over_mm: 20,
@@ -33,9 +35,14 @@ pub fn seam(name: Str, spare_mm: Millimeters, is_pair: Bool = false) -> Seam {
   }
 }
 
+pub fn lace_over(name: Str, places: List<(Text, Level)>) -> Lace {
+  covers = places.map(place => Place { seam: place.0, level: place.1 })
+  Lace { name, covers, lift_minutes: 15, replace_minutes: 40 }
+}
+
 // Returns a gown that's only made in one size, which fits a body of 900, 700 and 1000 mm.
-pub fn one_size(seams: List<Seam>) -> Gown {
-  Gown { chart: [ChartSize { name: "10", fits: body(900, 700, 1000) }], seams }
+pub fn one_size(seams: List<Seam>, pieces: List<Lace> = []) -> Gown {
+  Gown { chart: [ChartSize { name: "10", fits: body(900, 700, 1000) }], seams, lace: pieces }
 }
 
 pub fn alterations_in(quote: Quote) -> List<Alteration> {

@@ -1,8 +1,13 @@
 //! The part of a workroom's order program that asks the library which size to order.
-use stet_gown::{ChartSize, Gown, Measurements, Seam, Section, Workroom};
+use stet_gown::{ChartSize, Gown, Lace, Level, Measurements, Place, Seam, Section, Workroom};
 
-pub const WORKROOM: Workroom =
-    Workroom { sewing_rate: 5500, fitting_rate: 4000, fitting_minutes: 45, baste_over_mm: 25 };
+pub const WORKROOM: Workroom = Workroom {
+    sewing_rate: 5500,
+    lace_rate: 7000,
+    fitting_rate: 4000,
+    fitting_minutes: 45,
+    baste_over_mm: 25,
+};
 
 /// Returns a fitted gown. A real order program would read this from its own records.
 pub fn sample_gown() -> Gown {
@@ -13,6 +18,7 @@ pub fn sample_gown() -> Gown {
     let section = |spare_mm, take_in_limit_mm, alter_minutes| {
         Some(Section { spare_mm, take_in_limit_mm: Some(take_in_limit_mm), alter_minutes })
     };
+    let place = |seam: &str, level| Place { seam: seam.into(), level };
 
     Gown {
         chart: vec![
@@ -49,6 +55,25 @@ pub fn sample_gown() -> Gown {
                 bust: section(10, 20, 30),
                 waist: section(10, 20, 30),
                 hip: section(10, 20, 30),
+            },
+        ],
+        lace: vec![
+            Lace {
+                name: "bodice".into(),
+                covers: vec![
+                    place("side", Level::Bust),
+                    place("side", Level::Waist),
+                    place("princess", Level::Bust),
+                    place("princess", Level::Waist),
+                ],
+                lift_minutes: 40,
+                replace_minutes: 110,
+            },
+            Lace {
+                name: "skirt".into(),
+                covers: vec![place("side", Level::Hip)],
+                lift_minutes: 20,
+                replace_minutes: 50,
             },
         ],
     }

@@ -1,0 +1,25 @@
+// Lace that's sewn over seams, and has to come off before they can be altered.
+
+import ./labor { Minutes }
+import ./seams { Seam }
+import ./sizes { Level }
+
+// A section of a seam. A place on a pair stands for both sides, since they're altered together.
+pub data Place {
+  // The seam's name.
+  seam: Text,
+  level: Level,
+}
+
+// One piece of lace, which comes off and goes back as a whole.
+pub data Lace {
+  name: Text,
+  // Each place that can't be altered while this piece is on.
+  covers: List<Place>,
+  lift_minutes: Minutes,
+  replace_minutes: Minutes,
+}
+
+pub fn Lace.lies_over(self, seam: Seam, level: Level) -> Bool {
+  @covers.any(place => place.level == level and place.seam == seam.name)
+}
