@@ -1,7 +1,7 @@
 // Chooses the size of a wedding gown to order, and plans its alterations.
 
 import ./src/alterations { Alteration, share_out }
-import ./src/design { Gown }
+import ./src/design { BadGown, Gown }
 import ./src/labor { Workroom }
 import ./src/seams { Seam, Shortfall, find_shortfall }
 import ./src/sizes { ChartSize, Level, Measurements }
@@ -26,7 +26,9 @@ pub data Advice {
 }
 
 // Tries each of the gown's sizes on the bride.
-export fn advise(bride: Measurements, gown: Gown, workroom: Workroom) -> Advice {
+export fn advise(bride: Measurements, gown: Gown, workroom: Workroom) -> Advice fails BadGown {
+  if gown.find_mistake() is some(mistake) { fail mistake }
+
   var ranked = List<Quote>(), refused = List<Refusal>()
   for size in gown.chart {
     shortfalls = find_shortfalls(bride, size, gown.seams)

@@ -11,3 +11,52 @@ pub data Gown {
   // Pieces are lifted in this order and replaced in reverse, so list one that lies on top first.
   lace: List<Lace>,
 }
+
+// A mistake in a gown's description, which would otherwise lead to a wrong answer.
+pub type BadGown =
+  // With no sizes, it would look as if none of them fit.
+  | empty_chart
+  | repeated_size(name: Text)
+  // The seam's spare fabric would be counted twice.
+  | repeated_seam(name: Text)
+  // The piece would be charged twice.
+  | repeated_lace(name: Text)
+  // The piece wouldn't be charged for the seam that was meant.
+  | unknown_seam(lace: Text, seam: Text)
+
+BadGown is Shown {
+  fn text(self) -> Text {
+    match self {
+      :empty_chart => "the chart has no sizes"
+      :repeated_size(name) => "two sizes are named '{name}'"
+      :repeated_seam(name) => "two seams are named '{name}'"
+      :repeated_lace(name) => "two pieces of lace are named '{name}'"
+      :unknown_seam(piece, seam) => "the lace '{piece}' covers '{seam}', but no seam has that name"
+    }
+  }
+}
+
+pub fn Gown.find_mistake(self) -> BadGown? {
+  if @chart.is_empty() { return :empty_chart }
+
+  seam_names = @seams.map(seam => seam.name)
+  if first_repeat(@chart.map(size => size.name)) is some(name) { return :repeated_size(name) }
+  if first_repeat(seam_names) is some(name) { return :repeated_seam(name) }
+  if first_repeat(@lace.map(piece => piece.name)) is some(name) { return :repeated_lace(name) }
+
+  for piece in @lace {
+    if piece.covers.first_where(place => not seam_names.has(place.seam)) is some(place) {
+      return :unknown_seam(lace: piece.name, seam: place.seam)
+    }
+  }
+
+  none
+}
+
+fn first_repeat(names: [Text]) -> Text? {
+  for at, name in names {
+    if names[..at].has(name) { return name }
+  }
+
+  none
+}

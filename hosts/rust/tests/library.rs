@@ -1,5 +1,5 @@
 //! Checks that the library's answers and errors reach Rust intact.
-use stet_gown::{advise, Level, Measurements, Shortfall};
+use stet_gown::{advise, stet, BadGown, Level, Measurements, Shortfall};
 use workroom::{sample_gown, WORKROOM};
 
 const BRIDE: Measurements = Measurements { bust: 915, waist: 735, hip: 1005 };
@@ -20,5 +20,15 @@ fn a_size_without_enough_spare_fabric_is_refused() {
 
 #[test]
 fn a_measurement_of_zero_is_rejected() {
-    assert!(advise(&Measurements { waist: 0, ..BRIDE }, &sample_gown(), &WORKROOM).is_err());
+    let result = advise(&Measurements { waist: 0, ..BRIDE }, &sample_gown(), &WORKROOM);
+    assert!(matches!(result, Err(stet::Error::Call(_))));
+}
+
+#[test]
+fn a_mistake_in_the_gown_arrives_as_its_own_type() {
+    let mut gown = sample_gown();
+    gown.lace[1].covers[0].seam = "sied".into();
+    let error = advise(&BRIDE, &gown, &WORKROOM).unwrap_err();
+    assert!(matches!(error, stet::Error::Failed(BadGown::UnknownSeam { .. })));
+    assert_eq!(error.to_string(), "the lace 'skirt' covers 'sied', but no seam has that name");
 }

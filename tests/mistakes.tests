@@ -1,0 +1,30 @@
+import /gown { Advice, advise }
+import /src/design { Gown }
+import ./samples { body, lace_over, one_size, seam, workroom }
+
+fn try_on(gown: Gown) -> Advice { advise(body(900, 700, 1000), gown, workroom) }
+
+test "a chart needs sizes, with different names" {
+  gown = one_size([])
+  expect try_on(Gown { ..gown, chart: [] }) fails :empty_chart
+  expect try_on(Gown { ..gown, chart: gown.chart + gown.chart }) fails :repeated_size("10")
+}
+
+test "a seam can't be listed twice" {
+  expect try_on(one_size([
+    seam("back", 5),
+    seam("front", 5),
+    seam("back", 9),
+  ])) fails :repeated_seam("back")
+}
+
+test "a piece of lace can't be listed twice" {
+  at_waist = lace_over("sash", [("back", :waist)])
+  at_hip = lace_over("sash", [("back", :hip)])
+  expect try_on(one_size([seam("back", 5)], [at_waist, at_hip])) fails :repeated_lace("sash")
+}
+
+test "lace has to lie over a seam that the gown has" {
+  sash = lace_over("sash", [("back", :hip), ("Back", :waist)])
+  expect try_on(one_size([seam("back", 5)], [sash])) fails :unknown_seam("sash", "Back")
+}
