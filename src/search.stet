@@ -1,0 +1,183 @@
+// Finds the cheapest set of candidates that fills every gap, by branch and bound.
+//
+// The gaps can't be solved one at a time, because an overhead that's paid for one is free for the
+// others. That makes this a form of set cover, whose worst cases take exponential time, so the
+// caller limits the steps.
+
+// Something that fills up to `room` of one gap.
+pub data Candidate {
+  // A position in the puzzle's `gaps`.
+  gap: Size,
+  room: Size,
+  price: Size,
+  // Positions in the puzzle's `overhead_prices`, with none repeated.
+  overheads: List<Size>,
+}
+
+pub data Puzzle {
+  gaps: List<Size>,
+  // Each gap's candidates must have enough room between them.
+  candidates: List<Candidate>,
+  // An overhead is paid once, if any chosen candidate needs it.
+  overhead_prices: List<Size>,
+}
+
+pub data Solution {
+  // Positions in the puzzle's `candidates`.
+  chosen: List<Size>,
+  // This is false if the steps ran out before a cheaper solution was ruled out.
+  is_cheapest: Bool,
+}
+
+// Returns a solution however few steps it's given.
+pub fn solve(puzzle: Puzzle, step_limit: Size) -> Solution {
+  var search = Search.new(puzzle)
+  var best = List<Size>(), best_price: Int? = none, next = 0
+  loop {
+    if search.missing.all(amount => amount <= 0) {
+      if best_price is not some(price) or search.price < price {
+        best = search.chosen.map(at => search.order[at])
+        best_price = search.price
+      }
+    } else if search.find_useful(next) is some(at) {
+      // The first descent takes whatever is useful, so it always ends at a solution.
+      var is_promising = true
+      if best_price is some(price) {
+        if search.steps >= step_limit { return Solution { chosen: best, is_cheapest: false } }
+        is_promising = search.least_price(at) is some(least) and least < price
+      }
+
+      if is_promising {
+        search.choose(at)
+        next = at + 1
+        continue
+      }
+    }
+
+    // Go back to the latest choice, and try doing without it.
+    undone = search.undo() else return Solution { chosen: best, is_cheapest: true }
+    next = undone + 1
+  }
+}
+
+// A partial solution.
+type Search {
+  // The puzzle's candidates in the order that they're tried, and the position that each had there.
+  candidates: List<Candidate>,
+  order: List<Size>,
+  overhead_prices: List<Size>,
+  // The positions in `candidates` that have been chosen, in rising order.
+  chosen: List<Size> = [],
+  // What's left of each gap. It's negative if there's room to spare.
+  missing: List<Int>,
+  // How many of the chosen candidates need each overhead.
+  users: List<Int>,
+  price: Int = 0,
+  steps: Int = 0,
+}
+
+fn Search.new(puzzle: Puzzle) -> Search {
+  // The widest gap goes first, since it tends to decide which overheads are paid. Within a gap, the
+  // best value goes first, so that an early solution rules out many others.
+  var order: List<Size> = List.filled_by(puzzle.candidates.size, at => at)
+  order.sort_by(at => {
+    candidate = puzzle.candidates[at]
+    gap = puzzle.gaps[candidate.gap]
+    price_alone =
+      candidate.price + candidate.overheads.sum(each => Int(puzzle.overhead_prices[each]))
+    (-gap, candidate.gap, F64(price_alone) / F64(min(candidate.room, gap)))
+  })
+
+  Search {
+    candidates: order.map(at => puzzle.candidates[at]),
+    order,
+    overhead_prices: puzzle.overhead_prices,
+    missing: puzzle.gaps.map(gap => Int(gap)),
+    users: List.filled(puzzle.overhead_prices.size, 0),
+  }
+}
+
+// Returns the first candidate, starting at `from`, whose gap isn't filled yet.
+fn Search.find_useful(self, from: Int) -> Size? {
+  for at in from..@candidates.size {
+    if @missing[@candidates[at].gap] > 0 { return at }
+  }
+
+  none
+}
+
+fn Search.choose(edit self, at: Size) {
+  candidate = @candidates[at]
+  @chosen.push(at)
+  @missing[candidate.gap] -= candidate.room
+  @price += candidate.price
+  for overhead in candidate.overheads {
+    if @users[overhead] == 0 { @price += @overhead_prices[overhead] }
+    @users[overhead] += 1
+  }
+}
+
+// Takes back the latest choice, and returns it.
+fn Search.undo(edit self) -> Size? {
+  at = try @chosen.pop()
+  candidate = @candidates[at]
+  @missing[candidate.gap] += candidate.room
+  @price -= candidate.price
+  for overhead in candidate.overheads {
+    @users[overhead] -= 1
+    if @users[overhead] == 0 { @price -= @overhead_prices[overhead] }
+  }
+
+  at
+}
+
+// Returns a price that no solution can beat if it adds only candidates at `from` or later. Returns
+// none if those can't fill the gaps.
+//
+// Each unpaid overhead is split among the candidates that need it in the first gap that has any.
+// No choice is then charged more than it would really cost, and the gaps can be priced separately.
+fn Search.least_price(edit self, from: Size) -> Int? {
+  var least = @price, gaps_priced = 0
+  var is_charged = @users.map(count => count > 0)
+  for group in @candidates[from..].chunks_by(candidate => candidate.gap) {
+    missing = @missing[group[0].gap]
+    if missing <= 0 { continue }
+
+    var sharers = List.filled(is_charged.size, 0)
+    for candidate in group {
+      for overhead in candidate.overheads {
+        if not is_charged[overhead] { sharers[overhead] += 1 }
+      }
+    }
+
+    // This is the knapsack table of the least that it costs to fill each amount.
+    var to_fill = List.filled(missing + 1, unfillable)
+    to_fill[0] = 0
+    for candidate in group {
+      var price = Int(candidate.price)
+      for overhead in candidate.overheads {
+        if sharers[overhead] > 0 { price += @overhead_prices[overhead] / sharers[overhead] }
+      }
+
+      for amount in reverse 1..to_fill.size {
+        to_fill[amount] = min(to_fill[amount], to_fill[max(amount - candidate.room, 0)] + price)
+      }
+
+      @steps += missing + candidate.overheads.size
+    }
+
+    for overhead, count in sharers {
+      if count > 0 { is_charged[overhead] = true }
+    }
+
+    @steps += sharers.size
+    if to_fill[missing] == unfillable { return none }
+    least += to_fill[missing]
+    gaps_priced += 1
+  }
+
+  if gaps_priced == @missing.count(amount => amount > 0) { least } else { none }
+}
+
+// This is above any real price, and low enough that a price can be added to it.
+const unfillable = 1 << 62

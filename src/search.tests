@@ -1,0 +1,74 @@
+import random
+
+fn option(gap: Size, room: Size, price: Size, overheads: List<Size> = []) -> Candidate {
+  Candidate { gap, room, price, overheads }
+}
+
+// Returns what the chosen candidates cost, or none if they leave a gap.
+fn price_of(puzzle: Puzzle, chosen: [Size]) -> Int? {
+  picked = chosen.map(at => puzzle.candidates[at])
+  for at, gap in puzzle.gaps {
+    if picked.sum(each => if each.gap == at { Int(each.room) } else { 0 }) < gap { return none }
+  }
+
+  var total = picked.sum(each => Int(each.price))
+  for at, price in puzzle.overhead_prices {
+    if picked.any(each => each.overheads.has(at)) { total += price }
+  }
+
+  total
+}
+
+fn cheapest_of_every_subset(puzzle: Puzzle) -> Int? {
+  all: List<Size> = List.filled_by(puzzle.candidates.size, at => at)
+  subsets = List.filled_by(1 << all.size, bits => all.filter(at => ((bits >> at) & 1) == 1))
+  subsets.filter_map(chosen => price_of(puzzle, chosen)).min()
+}
+
+fn random_puzzle(seed: u64) -> Puzzle {
+  var rng = random.new(seed), candidates = List<Candidate>()
+  for _ in 0..rng.below(11) {
+    var overheads = List<Size>()
+    for overhead in 0..4 {
+      if rng.below(3) == 0 { overheads.push(overhead) }
+    }
+
+    candidates.push(option(rng.below(3), 1 + rng.below(9), rng.below(9), overheads))
+  }
+
+  var gaps = List<Size>(), overhead_prices = List<Size>()
+  for gap in 0..3 {
+    gaps.push(
+      rng.below(1 + candidates.sum(each => if each.gap == gap { Int(each.room) } else { 0 }))
+    )
+  }
+
+  for _ in 0..4 { overhead_prices.push(rng.below(20)) }
+  Puzzle { gaps, candidates, overhead_prices }
+}
+
+test "an overhead that's too dear for either gap is worth paying for both" {
+  puzzle = Puzzle {
+    gaps: [5, 5],
+    candidates: [option(0, 5, 8), option(1, 5, 8), option(0, 5, 1, [0]), option(1, 5, 1, [0])],
+    overhead_prices: [10],
+  }
+
+  expect solve(puzzle, 1000) == Solution { chosen: [2, 3], is_cheapest: true }
+  expect solve(puzzle, 0) == Solution { chosen: [0, 1], is_cheapest: false }
+}
+
+test "no subset is cheaper than the solution" (seed: u64) {
+  puzzle = random_puzzle(seed)
+  solution = solve(puzzle, 1_000_000)
+  expect solution.is_cheapest
+  expect price_of(puzzle, solution.chosen) == cheapest_of_every_subset(puzzle)
+}
+
+test "a search that's cut short still fills every gap, and says so" (seed: u64, step_limit: u8) {
+  puzzle = random_puzzle(seed)
+  solution = solve(puzzle, step_limit)
+  price = price_of(puzzle, solution.chosen)
+  expect price is not none
+  if solution.is_cheapest { expect price == cheapest_of_every_subset(puzzle) }
+}
