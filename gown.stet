@@ -1,6 +1,7 @@
 // Chooses the size of a wedding gown to order, and plans its alterations.
 
 import ./src/alterations { Alteration, share_out }
+import ./src/choice { choose_sections }
 import ./src/design { BadGown, Gown }
 import ./src/labor { Workroom }
 import ./src/seams { Seam, Shortfall, find_shortfall }
@@ -14,6 +15,9 @@ pub data Quote {
   tasks: List<Task>,
   // The sum of the tasks' prices.
   price_cents: Int,
+  // This is false if the search ran out of steps. The tasks still fit the gown, at the price given,
+  // but another choice of seams might cost less.
+  is_cheapest: Bool,
 }
 
 // A size that can't be altered to fit, with each level that rules it out.
@@ -25,15 +29,24 @@ pub data Advice {
   refused: List<Refusal>,
 }
 
-// Tries each of the gown's sizes on the bride.
-export fn advise(bride: Measurements, gown: Gown, workroom: Workroom) -> Advice fails BadGown {
+// This many steps take about a tenth of a second.
+export const default_search_steps: Size = 50_000_000
+
+// Tries each of the gown's sizes on the bride. `search_steps` limits the search for the cheapest
+// seams to alter in each size.
+export fn advise(
+  bride: Measurements,
+  gown: Gown,
+  workroom: Workroom,
+  search_steps: Size = default_search_steps,
+) -> Advice fails BadGown {
   if gown.find_mistake() is some(mistake) { fail mistake }
 
   var ranked = List<Quote>(), refused = List<Refusal>()
   for size in gown.chart {
     shortfalls = find_shortfalls(bride, size, gown.seams)
     if shortfalls.is_empty() {
-      ranked.push(quote(bride, size, gown, workroom))
+      ranked.push(quote(bride, size, gown, workroom, search_steps))
     } else {
       refused.push(Refusal { size, shortfalls })
     }
@@ -46,14 +59,26 @@ fn find_shortfalls(bride: Measurements, size: ChartSize, seams: [Seam]) -> List<
   Level.all.filter_map(level => find_shortfall(seams, level, size.difference(bride, level)))
 }
 
-fn quote(bride: Measurements, size: ChartSize, gown: Gown, workroom: Workroom) -> Quote {
-  is_chosen = List.filled(gown.seams.size, true)
+fn quote(
+  bride: Measurements,
+  size: ChartSize,
+  gown: Gown,
+  workroom: Workroom,
+  search_steps: Size,
+) -> Quote {
+  choice = choose_sections(bride, size, gown, workroom, search_steps)
   var alterations = List<Alteration>()
   for level in Level.all {
+    is_chosen = List.filled_by(gown.seams.size, at => choice.sections.has((at, level)))
     alterations += share_out(gown.seams, is_chosen, level, size.difference(bride, level))
   }
 
   is_basted = Level.all.any(level => size.difference(bride, level).abs() > workroom.baste_over_mm)
   tasks = list_work(gown, alterations, is_basted).map(work => to_task(work, gown, workroom))
-  Quote { size, tasks, price_cents: tasks.sum(task => Int(task.price_cents)) }
+  Quote {
+    size,
+    tasks,
+    price_cents: tasks.sum(task => Int(task.price_cents)),
+    is_cheapest: choice.is_cheapest,
+  }
 }

@@ -1,12 +1,12 @@
 //! Checks that the library's answers and errors reach Rust intact.
-use stet_gown::{advise, stet, BadGown, Level, Measurements, Shortfall};
+use stet_gown::{advise, stet, BadGown, Level, Measurements, Shortfall, DEFAULT_SEARCH_STEPS};
 use workroom::{sample_gown, WORKROOM};
 
 const BRIDE: Measurements = Measurements { bust: 915, waist: 735, hip: 1005 };
 
 #[test]
 fn a_size_without_enough_spare_fabric_is_refused() {
-    let advice = advise(&BRIDE, &sample_gown(), &WORKROOM).unwrap();
+    let advice = advise(&BRIDE, &sample_gown(), &WORKROOM, DEFAULT_SEARCH_STEPS).unwrap();
     assert_eq!(advice.refused[0].size.name, "8");
     assert_eq!(
         advice.refused[0].shortfalls,
@@ -20,7 +20,12 @@ fn a_size_without_enough_spare_fabric_is_refused() {
 
 #[test]
 fn a_measurement_of_zero_is_rejected() {
-    let result = advise(&Measurements { waist: 0, ..BRIDE }, &sample_gown(), &WORKROOM);
+    let result = advise(
+        &Measurements { waist: 0, ..BRIDE },
+        &sample_gown(),
+        &WORKROOM,
+        DEFAULT_SEARCH_STEPS,
+    );
     assert!(matches!(result, Err(stet::Error::Call(_))));
 }
 
@@ -28,7 +33,7 @@ fn a_measurement_of_zero_is_rejected() {
 fn a_mistake_in_the_gown_arrives_as_its_own_type() {
     let mut gown = sample_gown();
     gown.lace[1].covers[0].seam = "sied".into();
-    let error = advise(&BRIDE, &gown, &WORKROOM).unwrap_err();
+    let error = advise(&BRIDE, &gown, &WORKROOM, DEFAULT_SEARCH_STEPS).unwrap_err();
     assert!(matches!(error, stet::Error::Failed(BadGown::UnknownSeam { .. })));
     assert_eq!(error.to_string(), "the lace 'skirt' covers 'sied', but no seam has that name");
 }
