@@ -24,6 +24,7 @@ pub data Quote {
 pub data Refusal { size: ChartSize, shortfalls: List<Shortfall> }
 
 pub data Advice {
+  // The cheapest size to alter comes first, and is the one to order. This is empty if none will do.
   ranked: List<Quote>,
   // These are in the chart's order.
   refused: List<Refusal>,
@@ -46,20 +47,28 @@ export fn advise(
   for size in gown.chart {
     shortfalls = find_shortfalls(bride, size, gown.seams)
     if shortfalls.is_empty() {
-      ranked.push(quote(bride, size, gown, workroom, search_steps))
+      ranked.push(make_quote(bride, size, gown, workroom, search_steps))
     } else {
       refused.push(Refusal { size, shortfalls })
     }
   }
 
+  ranked.sort_by(quote => rank(bride, quote))
   Advice { ranked, refused }
+}
+
+// Of two sizes at the same price, the closer one ranks first. After that it's the one that's let
+// out less, since letting out can show the old stitching, and uses up what's spare.
+fn rank(bride: Measurements, quote: Quote) -> (Int, Int, Int) {
+  differences = Level.all.map(level => quote.size.difference(bride, level))
+  (quote.price_cents, differences.sum(mm => mm.abs()), differences.sum(mm => max(mm, 0)))
 }
 
 fn find_shortfalls(bride: Measurements, size: ChartSize, seams: [Seam]) -> List<Shortfall> {
   Level.all.filter_map(level => find_shortfall(seams, level, size.difference(bride, level)))
 }
 
-fn quote(
+fn make_quote(
   bride: Measurements,
   size: ChartSize,
   gown: Gown,

@@ -1,0 +1,29 @@
+import /gown { advise }
+import /src/design { Gown }
+import /src/sizes { ChartSize, Measurements }
+import ./samples { body, lace_over, seam, workroom }
+
+// Ranks sizes named A, B, C and so on, for a gown with lace at the bust.
+fn ranking(bodies: List<Measurements>) -> Text {
+  chart =
+    List.filled_by(bodies.size, at => ChartSize { name: "ABCD"[at..at + 1], fits: bodies[at] })
+  gown = Gown { chart, seams: [seam("back", 15)], lace: [lace_over("bodice", [("back", :bust)])] }
+  advise(body(900, 700, 1000), gown, workroom).ranked.map(quote => quote.size.name).join(" ")
+}
+
+test "a size that leaves the lace alone beats a closer one that doesn't" {
+  expect ranking([body(902, 700, 1000), body(900, 725, 1025), body(900, 700, 1000)]) == "C B A"
+}
+
+test "at the same price, the closer size comes first" {
+  expect ranking([body(900, 712, 1000), body(900, 695, 1000)]) == "B A"
+}
+
+test "when they're as close, taking in comes before letting out, and then the chart's order holds" {
+  expect ranking([body(900, 690, 1000), body(900, 700, 1010), body(900, 710, 1000)]) == "B C A"
+}
+
+test "a refused size isn't ranked, however close it is" {
+  expect ranking([body(900, 684, 1000), body(930, 730, 1030)]) == "B"
+  expect ranking([body(900, 684, 1000)]) == ""
+}
