@@ -1,5 +1,7 @@
 //! The part of a workroom's order program that asks the library which size to order.
-use stet_gown::{ChartSize, Gown, Lace, Level, Measurements, Place, Seam, Section, Workroom};
+use stet_gown::{
+    Advice, ChartSize, Gown, Lace, Level, Measurements, Place, Quote, Seam, Section, Workroom,
+};
 
 pub const WORKROOM: Workroom = Workroom {
     sewing_rate: 5500,
@@ -77,4 +79,34 @@ pub fn sample_gown() -> Gown {
             },
         ],
     }
+}
+
+/// Returns the ticket for the best size, and then a line about each of the others.
+pub fn report(advice: &Advice) -> String {
+    let mut lines = Vec::new();
+    if let Some((best, others)) = advice.ranked.split_first() {
+        lines.push(format!("Order size {}", summary(best)));
+        for task in &best.tasks {
+            let price = dollars(task.price_cents as i64);
+            lines.push(format!("  {price:>8} {:>4} min  {}", task.minutes, task.description));
+        }
+        lines.extend(others.iter().map(|quote| format!("Or size {}", summary(quote))));
+    } else {
+        lines.push("No size can be altered to fit.".into());
+    }
+
+    for refusal in &advice.refused {
+        lines.push(format!("Not size {}:", refusal.size.name));
+        lines.extend(refusal.shortfalls.iter().map(|shortfall| format!("  {shortfall}")));
+    }
+    lines.join("\n")
+}
+
+fn summary(quote: &Quote) -> String {
+    let doubt = if quote.is_cheapest { "" } else { " (other seams might cost less)" };
+    format!("{}: {}{doubt}", quote.size.name, dollars(quote.price_cents))
+}
+
+fn dollars(cents: i64) -> String {
+    format!("${}.{:02}", cents / 100, cents % 100)
 }

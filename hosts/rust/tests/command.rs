@@ -1,0 +1,26 @@
+//! Runs the caller as a user would.
+use std::process::{Command, Output};
+
+fn run(args: &[&str]) -> Output {
+    Command::new(env!("CARGO_BIN_EXE_workroom")).args(args).output().unwrap()
+}
+
+#[test]
+fn it_prints_the_ticket_for_the_best_size() {
+    let output = run(&["940", "765", "1010"]);
+    assert!(output.status.success());
+    assert_eq!(String::from_utf8(output.stdout).unwrap(), include_str!("ticket.txt"));
+}
+
+#[test]
+fn it_says_when_no_size_will_do() {
+    let output = run(&["1200", "600", "1000"]);
+    assert!(output.stdout.starts_with(b"No size can be altered to fit.\nNot size 8:\n"));
+}
+
+#[test]
+fn it_fails_on_a_measurement_that_is_not_whole_millimeters() {
+    let output = run(&["94.5", "765", "1010"]);
+    assert_eq!(output.status.code(), Some(1));
+    assert_eq!(output.stderr, b"'94.5' isn't a measurement in whole millimeters\n");
+}

@@ -1,0 +1,91 @@
+//! Runs gowns that are more elaborate than real ones, where the search has the most to do.
+use stet_gown::{
+    advise, Alteration, Change, ChartSize, Gown, Lace, Level, Measurements, Place, Seam, Section,
+    Work, DEFAULT_SEARCH_STEPS,
+};
+use workroom::WORKROOM;
+
+const BRIDE: Measurements = Measurements { bust: 1003, waist: 838, hip: 1071 };
+const LEVELS: [Level; 3] = [Level::Bust, Level::Waist, Level::Hip];
+
+/// Returns a gown in 20 sizes. Its numbers differ from seam to seam by less than `variety`, and
+/// each piece of lace covers three neighboring seams.
+fn paneled_gown(pairs: usize, pieces: usize, variety: u16) -> Gown {
+    let mut state = 1u32;
+    let mut about = |least: u16| {
+        state = state.wrapping_mul(1_664_525).wrapping_add(1_013_904_223);
+        least + (state >> 16) as u16 % variety
+    };
+
+    let chart = (0..20).map(|at| ChartSize {
+        name: at.to_string(),
+        fits: Measurements { bust: 800 + 30 * at, waist: 600 + 30 * at, hip: 880 + 30 * at },
+    });
+    let seams = (0..pairs)
+        .map(|at| {
+            let [bust, waist, hip] = LEVELS.map(|_| {
+                Some(Section {
+                    spare_mm: about(6),
+                    take_in_limit_mm: Some(about(10)),
+                    alter_minutes: about(20),
+                })
+            });
+            let (open_minutes, close_minutes) = (about(15), about(25));
+            Seam {
+                name: at.to_string(),
+                is_pair: true,
+                open_minutes,
+                close_minutes,
+                bust,
+                waist,
+                hip,
+            }
+        })
+        .collect();
+    let lace = (0..pieces)
+        .map(|at| Lace {
+            name: at.to_string(),
+            covers: (0..3)
+                .map(|step| Place {
+                    seam: ((at + step) % pairs).to_string(),
+                    level: LEVELS[at / 2 % 3],
+                })
+                .collect(),
+            lift_minutes: about(10),
+            replace_minutes: about(30),
+        })
+        .collect();
+    Gown { chart: chart.collect(), seams, lace }
+}
+
+#[test]
+fn every_size_of_a_gown_with_sixteen_seams_gets_its_lowest_price() {
+    for gown in [paneled_gown(8, 30, 10), paneled_gown(8, 0, 1)] {
+        let advice = advise(&BRIDE, &gown, &WORKROOM, DEFAULT_SEARCH_STEPS).unwrap();
+        assert!(advice.ranked.len() >= 7);
+        assert!(advice.ranked.iter().all(|quote| quote.is_cheapest));
+    }
+}
+
+#[test]
+fn a_gown_too_large_to_search_still_gets_quotes_that_fit() {
+    let advice =
+        advise(&BRIDE, &paneled_gown(1000, 3000, 10), &WORKROOM, DEFAULT_SEARCH_STEPS).unwrap();
+    assert_eq!(advice.ranked.len(), 20);
+    assert!(advice.ranked.iter().any(|quote| !quote.is_cheapest));
+    for quote in &advice.ranked {
+        let mut girths =
+            [quote.size.fits.bust, quote.size.fits.waist, quote.size.fits.hip].map(i64::from);
+        for task in &quote.tasks {
+            if let Work::Alter(Alteration {
+                level,
+                change: Change::Pair { left_mm, right_mm },
+                ..
+            }) = task.work
+            {
+                girths[level as usize] += left_mm + right_mm;
+            }
+        }
+        assert_eq!(girths, [BRIDE.bust, BRIDE.waist, BRIDE.hip].map(i64::from));
+    }
+}
