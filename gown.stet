@@ -1,9 +1,10 @@
 // Chooses the size of a wedding gown to order, and plans its alterations.
 
-import ./src/alterations { Alteration, share_out }
+import ./src/alterations { fit }
 import ./src/choice { choose_sections }
 import ./src/design { BadGown, Gown }
 import ./src/labor { Workroom }
+import ./src/rules
 import ./src/seams { Seam, Shortfall, find_shortfall }
 import ./src/sizes { ChartSize, Level, Measurements }
 import ./src/tasks { Task, list_work, to_task }
@@ -41,6 +42,10 @@ export fn advise(
   workroom: Workroom,
   search_steps: Size = default_search_steps,
 ) -> Advice fails BadGown {
+  claim if succeeds {
+    every quote in result.ranked { is_sound(bride, gown, quote) }
+  }
+
   if gown.find_mistake() is some(mistake) { fail mistake }
 
   var ranked = List<Quote>(), refused = List<Refusal>()
@@ -55,6 +60,14 @@ export fn advise(
 
   ranked.sort_by(quote => rank(bride, quote))
   Advice { ranked, refused }
+}
+
+// All that has to be true of a quote.
+spec fn is_sound(bride: Measurements, gown: Gown, quote: Quote) -> Bool {
+  work = rules.work_of(quote.tasks)
+  alterations = rules.alterations_of(work)
+  rules.stays_within_fabric(gown.seams, alterations)
+    and rules.makes_it_fit(bride, quote.size, alterations)
 }
 
 // Of two sizes at the same price, the closer one ranks first. After that it's the one that's let
@@ -75,13 +88,10 @@ fn make_quote(
   workroom: Workroom,
   search_steps: Size,
 ) -> Quote {
-  choice = choose_sections(bride, size, gown, workroom, search_steps)
-  var alterations = List<Alteration>()
-  for level in Level.all {
-    is_chosen = List.filled_by(gown.seams.size, at => choice.sections.has((at, level)))
-    alterations += share_out(gown.seams, is_chosen, level, size.difference(bride, level))
-  }
+  claim result.size == size and is_sound(bride, gown, result)
 
+  choice = choose_sections(bride, size, gown, workroom, search_steps)
+  alterations = fit(bride, size, gown.seams, choice.sections)
   is_basted = Level.all.any(level => size.difference(bride, level).abs() > workroom.baste_over_mm)
   tasks = list_work(gown, alterations, is_basted).map(work => to_task(work, gown, workroom))
   Quote {

@@ -1,7 +1,8 @@
-// Shares the difference at one level among seams.
+// Shares the differences between a bride and a size among the seams.
 
+import ./rules
 import ./seams { Room, Seam }
-import ./sizes { Difference, Level }
+import ./sizes { ChartSize, Difference, Level, Measurements }
 
 // What an alteration adds to the gown's girth. A seam that's let out has a positive amount, and one
 // that's taken in has a negative amount.
@@ -22,22 +23,47 @@ pub fn Change.total_mm(self) -> Int {
   }
 }
 
-// Makes up `difference` with the chosen seams, which must have enough room between them.
-pub fn share_out(
+// Returns the alterations that fit `size` to the bride, from the top down. The chosen sections must
+// have enough room between them.
+pub fn fit(
+  bride: Measurements,
+  size: ChartSize,
   seams: [Seam],
-  is_chosen: [Bool],
+  chosen: [(Size, Level)],
+) -> List<Alteration> {
+  claim rules.stays_within_fabric(seams, result)
+  claim rules.makes_it_fit(bride, size, result)
+
+  bust = share_out(seams, chosen, :bust, size.difference(bride, :bust))
+  waist = share_out(seams, chosen, :waist, size.difference(bride, :waist))
+  hip = share_out(seams, chosen, :hip, size.difference(bride, :hip))
+  bust + waist + hip
+}
+
+// Makes up the difference at one level.
+fn share_out(
+  seams: [Seam],
+  chosen: [(Size, Level)],
   level: Level,
   difference: Difference,
 ) -> List<Alteration> {
-  require is_chosen.size == seams.size
+  claim rules.stays_within_fabric(seams, result)
+  claim every alteration in result { alteration.level == level }
+  claim every other: Level {
+    rules.added_mm(result, other) == if other == level { difference } else { 0 }
+  }
 
   rooms: List<Room> = List.filled_by(seams.size, at => {
-    if is_chosen[at] { seams[at].room(level, difference) } else { 0 }
+    if chosen.has((at, level)) { seams[at].room(level, difference) } else { 0 }
   })
 
   shares = in_proportion(difference.abs(), rooms)
   var alterations = List<Alteration>()
   for at, share in shares {
+    invariant rules.stays_within_fabric(seams, alterations)
+    invariant every alteration in alterations { alteration.level == level and alteration.seam < at }
+    invariant rules.added_mm(alterations, level) == difference.sign() * shares[..at].sum()
+
     if share == 0 { continue }
     change = divide(seams[at], if difference > 0 { share } else { -share })
     alterations.push(Alteration { seam: at, level, change })
@@ -50,9 +76,15 @@ pub fn share_out(
 // is worked to its limit while another has plenty left.
 fn in_proportion(total: Room, rooms: [Room]) -> List<Room> {
   require total <= rooms.sum(room => Int(room)), "the chosen seams have too little room"
+  claim result.size == rooms.size and result.sum() == total
+  claim every at in 0..rooms.size { result[at] <= rooms[at] }
 
   var shares = List<Room>(), unshared = Int(total), room_left = rooms.sum(room => Int(room))
-  for room in rooms {
+  for at, room in rooms {
+    invariant 0 <= unshared <= room_left and room_left == rooms[at..].sum()
+    invariant shares.size == at and shares.sum() + unshared == total
+    invariant every done in 0..at { shares[done] <= rooms[done] }
+
     // Rounding down leaves a little more for the rooms that follow, and the last takes the rest.
     share = if room == 0 { 0 } else { unshared * room / room_left }
     shares.push(share)

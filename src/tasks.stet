@@ -3,6 +3,7 @@
 import ./alterations { Alteration }
 import ./design { Gown }
 import ./labor { HourlyRate, Minutes, Workroom, price }
+import ./rules
 
 // The bride comes in to have the changes pinned, to try them while they're only basted, and to try
 // the finished gown.
@@ -27,11 +28,27 @@ pub data Task {
 
 // Returns the alterations with all the work that they cause, in the order that it's done.
 pub fn list_work(gown: Gown, alterations: [Alteration], is_basted: Bool) -> List<Work> {
-  var seams = List<Size>()
-  for at in 0..gown.seams.size {
-    if alterations.any(alteration => alteration.seam == at) { seams.push(at) }
-  }
+  claim rules.alterations_of(result) == alterations
 
+  pieces = lace_to_lift(gown, alterations)
+  seams = seams_to_open(gown, alterations)
+
+  var before = List<Work>()
+  if not alterations.is_empty() { before.push(:fitting(:pinning)) }
+  before += pieces.map(at => Work.lift_lace(at))
+  before += seams.map(at => Work.open_seam(at))
+
+  var after = List<Work>()
+  if is_basted { after.push(:fitting(:basted)) }
+  after += seams.map(at => Work.close_seam(at))
+  after += pieces.reversed().map(at => Work.replace_lace(at))
+  after.push(:fitting(:final))
+
+  proof rules.alterations_of_middle(before, alterations, after)
+  before + alterations.map(alteration => Work.alter(alteration)) + after
+}
+
+fn lace_to_lift(gown: Gown, alterations: [Alteration]) -> List<Size> {
   var pieces = List<Size>()
   for at, piece in gown.lace {
     if alterations.any(each => piece.lies_over(gown.seams[each.seam], each.level)) {
@@ -39,19 +56,21 @@ pub fn list_work(gown: Gown, alterations: [Alteration], is_basted: Bool) -> List
     }
   }
 
-  var work = List<Work>()
-  if not alterations.is_empty() { work.push(:fitting(:pinning)) }
-  work += pieces.map(at => Work.lift_lace(at))
-  work += seams.map(at => Work.open_seam(at))
-  work += alterations.map(alteration => Work.alter(alteration))
-  if is_basted { work.push(:fitting(:basted)) }
-  work += seams.map(at => Work.close_seam(at))
-  work += pieces.reversed().map(at => Work.replace_lace(at))
-  work.push(:fitting(:final))
-  work
+  pieces
+}
+
+fn seams_to_open(gown: Gown, alterations: [Alteration]) -> List<Size> {
+  var seams = List<Size>()
+  for at in 0..gown.seams.size {
+    if alterations.any(alteration => alteration.seam == at) { seams.push(at) }
+  }
+
+  seams
 }
 
 pub fn to_task(work: Work, gown: Gown, workroom: Workroom) -> Task {
+  claim result.work == work
+
   minutes = minutes_for(work, gown, workroom)
   price_cents = price(minutes, rate_for(work, workroom))
   Task { work, description: describe(work, gown), minutes, price_cents }

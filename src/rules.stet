@@ -1,0 +1,97 @@
+// The terms in which the claims state NOTES.md's rules. They're only for proofs, and they call none
+// of the code that they judge.
+
+import ./alterations { Alteration }
+import ./seams { Seam, Section }
+import ./sizes { ChartSize, Level, Measurements }
+import ./tasks { Task, Work }
+
+pub spec fn needed_mm(bride: Measurements, size: ChartSize, level: Level) -> Int {
+  match level {
+    :bust => Int(bride.bust) - size.fits.bust
+    :waist => Int(bride.waist) - size.fits.waist
+    :hip => Int(bride.hip) - size.fits.hip
+  }
+}
+
+pub spec fn section_at(seam: Seam, level: Level) -> Section? {
+  match level {
+    :bust => seam.bust
+    :waist => seam.waist
+    :hip => seam.hip
+  }
+}
+
+pub spec fn can_move(section: Section, mm: Int) -> Bool {
+  mm <= section.spare_mm and if section.take_in_limit_mm is some(limit) { -mm <= limit }
+}
+
+// The alteration is to a section that exists, stays within its fabric, and keeps a pair even.
+pub spec fn is_allowed(seams: [Seam], alteration: Alteration) -> Bool {
+  seam = seams.get(alteration.seam) else return false
+  section = section_at(seam, alteration.level) else return false
+  match alteration.change {
+    :single(mm) => not seam.is_pair and can_move(section, mm)
+    :pair(left, right) => seam.is_pair
+      and can_move(section, left)
+      and can_move(section, right)
+      and -1 <= left - right <= 1
+  }
+}
+
+// Each alteration is allowed, and no section's fabric is used twice.
+pub spec fn stays_within_fabric(seams: [Seam], alterations: [Alteration]) -> Bool {
+  (every alteration in alterations { is_allowed(seams, alteration) })
+    and every j in 0..alterations.size {
+      every i in 0..j {
+        alterations[i].seam != alterations[j].seam or alterations[i].level != alterations[j].level
+      }
+    }
+}
+
+pub spec fn added_mm(alterations: [Alteration], level: Level) -> Int {
+  alterations.sum(alteration => match alteration.change {
+    _ if alteration.level != level => 0
+    :single(mm) => mm
+    :pair(left, right) => left + right
+  })
+}
+
+pub spec fn makes_it_fit(bride: Measurements, size: ChartSize, alterations: [Alteration]) -> Bool {
+  every level: Level {
+    added_mm(alterations, level) == needed_mm(bride, size, level)
+  }
+}
+
+pub spec fn work_of(tasks: [Task]) -> [Work] { tasks.map(task => task.work) }
+
+pub spec fn alterations_of(work: [Work]) -> [Alteration] {
+  work.filter_map(each => if each is :alter(alteration) { some(alteration) } else { none })
+}
+
+pub proof fn alterations_of_join(first: [Work], second: [Work]) {
+  claim alterations_of(first + second) == alterations_of(first) + alterations_of(second)
+}
+
+pub proof fn alterations_of_other_work(work: [Work]) {
+  require every each in work { each is not :alter(_) }
+  claim alterations_of(work) == []
+}
+
+pub proof fn alterations_of_altering(alterations: [Alteration]) {
+  claim alterations_of(alterations.map(alteration => Work.alter(alteration))) == alterations
+}
+
+pub proof fn alterations_of_middle(before: [Work], alterations: [Alteration], after: [Work]) {
+  require every each in before { each is not :alter(_) },
+    every each in after { each is not :alter(_) }
+  claim alterations_of(before + alterations.map(alteration => Work.alter(alteration)) + after)
+    == alterations
+
+  altering = alterations.map(alteration => Work.alter(alteration))
+  alterations_of_join(before + altering, after)
+  alterations_of_join(before, altering)
+  alterations_of_other_work(before)
+  alterations_of_other_work(after)
+  alterations_of_altering(alterations)
+}
