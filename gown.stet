@@ -68,6 +68,9 @@ spec fn is_sound(bride: Measurements, gown: Gown, quote: Quote) -> Bool {
   alterations = rules.alterations_of(work)
   rules.stays_within_fabric(gown.seams, alterations)
     and rules.makes_it_fit(bride, quote.size, alterations)
+    and rules.charges_lace_once(gown, alterations, work)
+    and rules.opens_seams_once(gown, alterations, work)
+    and rules.is_in_order(work)
 }
 
 // Of two sizes at the same price, the closer one ranks first. After that it's the one that's let

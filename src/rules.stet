@@ -2,6 +2,8 @@
 // of the code that they judge.
 
 import ./alterations { Alteration }
+import ./design { Gown }
+import ./lace { Lace }
 import ./seams { Seam, Section }
 import ./sizes { ChartSize, Level, Measurements }
 import ./tasks { Task, Work }
@@ -69,6 +71,70 @@ pub spec fn alterations_of(work: [Work]) -> [Alteration] {
   work.filter_map(each => if each is :alter(alteration) { some(alteration) } else { none })
 }
 
+pub spec fn lifts(work: [Work], at: Int) -> Int {
+  work.count(each => each is :lift_lace(piece) and piece == at)
+}
+
+pub spec fn replacements(work: [Work], at: Int) -> Int {
+  work.count(each => each is :replace_lace(piece) and piece == at)
+}
+
+pub spec fn openings(work: [Work], at: Int) -> Int {
+  work.count(each => each is :open_seam(seam) and seam == at)
+}
+
+pub spec fn closings(work: [Work], at: Int) -> Int {
+  work.count(each => each is :close_seam(seam) and seam == at)
+}
+
+pub spec fn lies_beneath(seams: [Seam], alteration: Alteration, piece: Lace) -> Bool {
+  seam = seams.get(alteration.seam) else return false
+  any place in piece.covers { place.seam == seam.name and place.level == alteration.level }
+}
+
+pub spec fn lifts_needed(seams: [Seam], alterations: [Alteration], piece: Lace) -> Int {
+  if any alteration in alterations { lies_beneath(seams, alteration, piece) } { 1 } else { 0 }
+}
+
+pub spec fn openings_needed(alterations: [Alteration], seam: Int) -> Int {
+  if any alteration in alterations { alteration.seam == seam } { 1 } else { 0 }
+}
+
+// A piece is lifted and replaced once if any alteration lies beneath it, and otherwise never.
+pub spec fn charges_lace_once(gown: Gown, alterations: [Alteration], work: [Work]) -> Bool {
+  every at in 0..gown.lace.size {
+    times = lifts_needed(gown.seams, alterations, gown.lace[at])
+    lifts(work, at) == times and replacements(work, at) == times
+  }
+}
+
+// A seam is opened and closed once if it's altered, and otherwise never.
+pub spec fn opens_seams_once(gown: Gown, alterations: [Alteration], work: [Work]) -> Bool {
+  every at in 0..gown.seams.size {
+    times = openings_needed(alterations, at)
+    openings(work, at) == times and closings(work, at) == times
+  }
+}
+
+pub spec fn stage(work: Work) -> Int {
+  match work {
+    :fitting(:pinning) => 1
+    :lift_lace(_) => 2
+    :open_seam(_) => 3
+    :alter(_) => 4
+    :fitting(:basted) => 5
+    :close_seam(_) => 6
+    :replace_lace(_) => 7
+    :fitting(:final) => 8
+  }
+}
+
+pub spec fn is_in_order(work: [Work]) -> Bool {
+  every j in 0..work.size {
+    every i in 0..j { stage(work[i]) <= stage(work[j]) }
+  }
+}
+
 pub proof fn alterations_of_join(first: [Work], second: [Work]) {
   claim alterations_of(first + second) == alterations_of(first) + alterations_of(second)
 }
@@ -94,4 +160,14 @@ pub proof fn alterations_of_middle(before: [Work], alterations: [Alteration], af
   alterations_of_other_work(before)
   alterations_of_other_work(after)
   alterations_of_altering(alterations)
+}
+
+pub proof fn counts_of_middle(before: [Work], alterations: [Alteration], after: [Work], at: Int) {
+  require every each in before { stage(each) < 4 }, every each in after { stage(each) > 4 }
+
+  spec altering = alterations.map(alteration => Work.alter(alteration))
+  spec work = before + altering + after
+  claim lifts(work, at) == lifts(before, at) and openings(work, at) == openings(before, at)
+  claim closings(work, at) == closings(after, at)
+    and replacements(work, at) == replacements(after, at)
 }

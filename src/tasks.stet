@@ -29,28 +29,76 @@ pub data Task {
 // Returns the alterations with all the work that they cause, in the order that it's done.
 pub fn list_work(gown: Gown, alterations: [Alteration], is_basted: Bool) -> List<Work> {
   claim rules.alterations_of(result) == alterations
+  claim rules.charges_lace_once(gown, alterations, result)
+  claim rules.opens_seams_once(gown, alterations, result)
+  claim rules.is_in_order(result)
 
   pieces = lace_to_lift(gown, alterations)
   seams = seams_to_open(gown, alterations)
 
-  var before = List<Work>()
-  if not alterations.is_empty() { before.push(:fitting(:pinning)) }
-  before += pieces.map(at => Work.lift_lace(at))
-  before += seams.map(at => Work.open_seam(at))
+  before = preparation(pieces, seams, is_pinned: not alterations.is_empty())
+  after = finishing(pieces, seams, is_basted)
+  altering = alterations.map(alteration => Work.alter(alteration))
 
-  var after = List<Work>()
-  if is_basted { after.push(:fitting(:basted)) }
-  after += seams.map(at => Work.close_seam(at))
-  after += pieces.reversed().map(at => Work.replace_lace(at))
-  after.push(:fitting(:final))
-
+  spec work = before + altering + after
   proof rules.alterations_of_middle(before, alterations, after)
-  before + alterations.map(alteration => Work.alter(alteration)) + after
+  prove every at: Int {
+    rules.lifts(work, at) == rules.lifts(before, at)
+      and rules.openings(work, at) == rules.openings(before, at)
+      and rules.closings(work, at) == rules.closings(after, at)
+      and rules.replacements(work, at) == rules.replacements(after, at)
+  } by {
+    rules.counts_of_middle(before, alterations, after, at)
+  }
+
+  before + altering + after
+}
+
+fn preparation(pieces: [Size], seams: [Size], is_pinned: Bool) -> List<Work> {
+  claim rules.is_in_order(result) and every each in result { rules.stage(each) < 4 }
+  claim every at: Int { rules.lifts(result, at) == pieces.count(each => each == at) }
+  claim every at: Int {
+    rules.openings(result, at) == seams.count(each => each == at)
+  }
+
+  var work = List<Work>()
+  if is_pinned { work.push(:fitting(:pinning)) }
+  work += pieces.map(at => Work.lift_lace(at))
+  work += seams.map(at => Work.open_seam(at))
+  work
+}
+
+fn finishing(pieces: [Size], seams: [Size], is_basted: Bool) -> List<Work> {
+  claim rules.is_in_order(result) and every each in result { rules.stage(each) > 4 }
+  claim every at: Int {
+    rules.closings(result, at) == seams.count(each => each == at)
+  }
+
+  claim every at: Int {
+    rules.replacements(result, at) == pieces.count(each => each == at)
+  }
+
+  var work = List<Work>()
+  if is_basted { work.push(:fitting(:basted)) }
+  work += seams.map(at => Work.close_seam(at))
+  work += pieces.reversed().map(at => Work.replace_lace(at))
+  work.push(:fitting(:final))
+  work
 }
 
 fn lace_to_lift(gown: Gown, alterations: [Alteration]) -> List<Size> {
+  claim every at in 0..gown.lace.size {
+    result.count(piece => piece == at) == rules.lifts_needed(gown.seams, alterations, gown.lace[at])
+  }
+
   var pieces = List<Size>()
   for at, piece in gown.lace {
+    invariant every each in pieces { each < at }
+    invariant every done in 0..at {
+      pieces.count(each => each == done)
+        == rules.lifts_needed(gown.seams, alterations, gown.lace[done])
+    }
+
     if alterations.any(each => piece.lies_over(gown.seams[each.seam], each.level)) {
       pieces.push(at)
     }
@@ -60,8 +108,17 @@ fn lace_to_lift(gown: Gown, alterations: [Alteration]) -> List<Size> {
 }
 
 fn seams_to_open(gown: Gown, alterations: [Alteration]) -> List<Size> {
+  claim every at in 0..gown.seams.size {
+    result.count(seam => seam == at) == rules.openings_needed(alterations, at)
+  }
+
   var seams = List<Size>()
   for at in 0..gown.seams.size {
+    invariant every each in seams { each < at }
+    invariant every done in 0..at {
+      seams.count(each => each == done) == rules.openings_needed(alterations, done)
+    }
+
     if alterations.any(alteration => alteration.seam == at) { seams.push(at) }
   }
 
