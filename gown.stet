@@ -42,6 +42,28 @@ export fn advise(
   workroom: Workroom,
   search_steps: Size = default_search_steps,
 ) -> Advice fails BadGown {
+  claim succeeds == rules.is_well_described(gown)
+
+  // Each size is ranked if it can be made to fit, and refused if it can't.
+  claim if succeeds {
+    is_permutation(
+      result.ranked.map(quote => quote.size),
+      gown.chart.filter(size => rules.can_fit(bride, size, gown.seams)),
+    )
+  }
+
+  claim if succeeds {
+    result.refused.map(refusal => refusal.size)
+      == gown.chart.filter(size => not rules.can_fit(bride, size, gown.seams))
+  }
+
+  // No size is ranked ahead of a cheaper one.
+  claim if succeeds {
+    every j in 0..result.ranked.size {
+      every i in 0..j { result.ranked[i].price_cents <= result.ranked[j].price_cents }
+    }
+  }
+
   claim if succeeds {
     every quote in result.ranked { is_sound(bride, gown, quote) }
   }
@@ -58,7 +80,7 @@ export fn advise(
     }
   }
 
-  ranked.sort_by(quote => rank(bride, quote))
+  sort_best_first(edit ranked, bride)
   Advice { ranked, refused }
 }
 
@@ -71,16 +93,30 @@ spec fn is_sound(bride: Measurements, gown: Gown, quote: Quote) -> Bool {
     and rules.charges_lace_once(gown, alterations, work)
     and rules.opens_seams_once(gown, alterations, work)
     and rules.is_in_order(work)
+    and quote.price_cents == quote.tasks.sum(task => task.price_cents)
 }
 
 // Of two sizes at the same price, the closer one ranks first. After that it's the one that's let
 // out less, since letting out can show the old stitching, and uses up what's spare.
-fn rank(bride: Measurements, quote: Quote) -> (Int, Int, Int) {
-  differences = Level.all.map(level => quote.size.difference(bride, level))
-  (quote.price_cents, differences.sum(mm => mm.abs()), differences.sum(mm => max(mm, 0)))
+fn sort_best_first(edit quotes: List<Quote>, bride: Measurements) {
+  claim is_permutation(quotes, old quotes)
+  claim every j in 0..quotes.size {
+    every i in 0..j { quotes[i].price_cents <= quotes[j].price_cents }
+  }
+
+  quotes.sort_by(quote => {
+    bust = quote.size.difference(bride, :bust)
+    waist = quote.size.difference(bride, :waist)
+    hip = quote.size.difference(bride, :hip)
+    distance = bust.abs() + waist.abs() + hip.abs()
+    let_out = max(bust, 0) + max(waist, 0) + max(hip, 0)
+    (quote.price_cents, distance, let_out)
+  })
 }
 
 fn find_shortfalls(bride: Measurements, size: ChartSize, seams: [Seam]) -> List<Shortfall> {
+  claim result.is_empty() == rules.can_fit(bride, size, seams)
+
   Level.all.filter_map(level => find_shortfall(seams, level, size.difference(bride, level)))
 }
 

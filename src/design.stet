@@ -1,6 +1,7 @@
 // All that the workroom knows about a gown.
 
 import ./lace { Lace }
+import ./rules
 import ./seams { Seam }
 import ./sizes { ChartSize }
 
@@ -37,6 +38,8 @@ BadGown is Shown {
 }
 
 pub fn Gown.find_mistake(self) -> BadGown? {
+  claim (result is none) == rules.is_well_described(self)
+
   if @chart.is_empty() { return :empty_chart }
 
   seam_names = @seams.map(seam => seam.name)
@@ -54,6 +57,10 @@ pub fn Gown.find_mistake(self) -> BadGown? {
 }
 
 fn first_repeat(names: [Text]) -> Text? {
+  claim (result is none) == every j in 0..names.size {
+    every i in 0..j { names[i] != names[j] }
+  }
+
   for at, name in names {
     if names[..at].has(name) { return name }
   }

@@ -65,6 +65,42 @@ pub spec fn makes_it_fit(bride: Measurements, size: ChartSize, alterations: [Alt
   }
 }
 
+// Returns how much of `needed` a seam or a pair could make up, in its direction.
+pub spec fn reach_mm(seam: Seam, level: Level, needed: Int) -> Int {
+  section = section_at(seam, level) else return 0
+  sides = if seam.is_pair { 2 } else { 1 }
+  if needed > 0 { return sides * section.spare_mm }
+  if section.take_in_limit_mm is some(limit) { sides * limit } else { sides * -needed }
+}
+
+pub spec fn can_reach(seams: [Seam], level: Level, needed: Int) -> Bool {
+  max(needed, -needed) <= seams.sum(seam => reach_mm(seam, level, needed))
+}
+
+pub spec fn can_fit(bride: Measurements, size: ChartSize, seams: [Seam]) -> Bool {
+  can_reach(seams, :bust, needed_mm(bride, size, :bust))
+    and can_reach(seams, :waist, needed_mm(bride, size, :waist))
+    and can_reach(seams, :hip, needed_mm(bride, size, :hip))
+}
+
+pub spec fn is_well_described(gown: Gown) -> Bool {
+  gown.chart.size > 0
+    and (every j in 0..gown.chart.size {
+      every i in 0..j { gown.chart[i].name != gown.chart[j].name }
+    })
+    and (every j in 0..gown.seams.size {
+      every i in 0..j { gown.seams[i].name != gown.seams[j].name }
+    })
+    and (every j in 0..gown.lace.size {
+      every i in 0..j { gown.lace[i].name != gown.lace[j].name }
+    })
+    and every piece in gown.lace {
+      every place in piece.covers {
+        any seam in gown.seams { seam.name == place.seam }
+      }
+    }
+}
+
 pub spec fn work_of(tasks: [Task]) -> [Work] { tasks.map(task => task.work) }
 
 pub spec fn alterations_of(work: [Work]) -> [Alteration] {

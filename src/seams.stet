@@ -1,6 +1,7 @@
 // A gown's seams, and how far they can be changed.
 
 import ./labor { Minutes }
+import ./rules
 import ./sizes { Difference, Level, Millimeters }
 
 // The part of a seam that crosses the bust, the waist or the hip. Its amounts are changes to the
@@ -74,6 +75,8 @@ Shortfall is Shown {
 }
 
 pub fn find_shortfall(seams: [Seam], level: Level, difference: Difference) -> Shortfall? {
+  claim (result is none) == rules.can_reach(seams, level, difference)
+
   available_mm = seams.sum(seam => seam.room(level, difference))
   if difference.abs() <= available_mm { return none }
   Shortfall { level, needed_mm: difference, available_mm }
