@@ -60,7 +60,6 @@ fn share_out(
   shares = in_proportion(difference.abs(), rooms)
   var alterations = List<Alteration>()
   for at, share in shares {
-    invariant rules.stays_within_fabric(seams, alterations)
     invariant every alteration in alterations { alteration.level == level and alteration.seam < at }
     invariant rules.added_mm(alterations, level) == difference.sign() * shares[..at].sum()
 

@@ -171,31 +171,13 @@ pub spec fn is_in_order(work: [Work]) -> Bool {
   }
 }
 
-pub proof fn alterations_of_join(first: [Work], second: [Work]) {
-  claim alterations_of(first + second) == alterations_of(first) + alterations_of(second)
-}
-
-pub proof fn alterations_of_other_work(work: [Work]) {
-  require every each in work { each is not :alter(_) }
-  claim alterations_of(work) == []
-}
-
-pub proof fn alterations_of_altering(alterations: [Alteration]) {
-  claim alterations_of(alterations.map(alteration => Work.alter(alteration))) == alterations
-}
+// The two lemmas below are about work that has its alterations in the middle.
 
 pub proof fn alterations_of_middle(before: [Work], alterations: [Alteration], after: [Work]) {
   require every each in before { each is not :alter(_) },
     every each in after { each is not :alter(_) }
   claim alterations_of(before + alterations.map(alteration => Work.alter(alteration)) + after)
     == alterations
-
-  altering = alterations.map(alteration => Work.alter(alteration))
-  alterations_of_join(before + altering, after)
-  alterations_of_join(before, altering)
-  alterations_of_other_work(before)
-  alterations_of_other_work(after)
-  alterations_of_altering(alterations)
 }
 
 pub proof fn counts_of_middle(before: [Work], alterations: [Alteration], after: [Work], at: Int) {

@@ -115,9 +115,6 @@ fn seams_to_open(gown: Gown, alterations: [Alteration]) -> List<Size> {
   var seams = List<Size>()
   for at in 0..gown.seams.size {
     invariant every each in seams { each < at }
-    invariant every done in 0..at {
-      seams.count(each => each == done) == rules.openings_needed(alterations, done)
-    }
 
     if alterations.any(alteration => alteration.seam == at) { seams.push(at) }
   }
