@@ -16,3 +16,15 @@ SPEC.md is a short brief. These are the choices that its owner may want to chang
 5. The tasks can be done in the order given: lace comes off before a seam is opened, and goes back after it's closed.
 6. A quote's price is the sum of its tasks, and no size is ranked ahead of a cheaper one.
 7. The gown stays symmetrical: a left seam and its right twin change by the same amount, to within 1 mm.
+
+## Other rules
+- Every quote ends with a final fitting. Any alteration adds a pinning fitting, and a difference above the workroom's `baste_over_mm` at any level adds a basted one.
+- The time to alter a section doesn't depend on how far it moves.
+- The seams that are chosen share a difference in proportion to how far each can move. A seam with no take-in limit counts as able to take the whole difference.
+- The left seam of a pair takes an odd millimeter. A pair is priced as one job, even if only its left seam moves.
+- Lace comes off only for an alteration at a seam and level that it covers. Opening the same seam at another level leaves it on.
+- Lace is lifted in the order that it's listed, and replaced in reverse. A piece that lies on top of another has to list the lower one's places too, if it must come off for them.
+- Each task is rounded to the nearest cent, with half a cent going up, before the tasks are added.
+- Of two sizes at the same price, the one with fewer millimeters to change ranks first, then the one that's let out less, and then the earlier in the chart.
+- Names are compared exactly, so "Side" isn't "side".
+- Millimeters and minutes are 16-bit numbers and rates are 32-bit, with no sign. A body measurement of zero is rejected.

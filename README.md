@@ -1,2 +1,91 @@
 # Gown size and alterations
-A library for a Rust program. It compares a bride's measurements with a maker's sizes, and returns the size to order, with the alterations and fittings that it would need.
+A library for a bridal workroom's Rust program. It compares a bride's measurements with a maker's sizes, and returns the sizes ranked by what they'd cost to alter, each with its tasks and fittings in order. A size that the seams can't reach is refused, with the reason. Appointments and client details stay with the caller.
+
+## Try it
+Build the crate, and run the small caller in hosts/rust on a bust, waist and hip in millimeters:
+
+    stet release --lib rust gown.stet -o dist/rust
+    cargo run --offline --quiet --manifest-path hosts/rust/Cargo.toml -- 940 765 1010
+
+```text
+Order size 12: $422.92
+    $30.00   45 min  Fitting: pin the changes
+    $46.67   40 min  Lift the bodice lace
+    $13.75   15 min  Open the side seams
+    $22.92   25 min  Open the zipper seam
+    $18.33   20 min  Let out the side seams at the waist: 9 mm left, 8 mm right
+    ...
+Or size 14: $447.50
+Not size 8:
+  the bust would have to be let out by 75 mm, and the seams allow 46 mm
+  ...
+```
+
+## Call it
+Add `stet_gown = { path = "dist/rust" }` to your dependencies. There's one function, `advise`, and `cargo doc` describes each field.
+
+```rust
+use stet_gown::*;
+
+fn main() -> Result<(), Box<dyn std::error::Error>> {
+    let section = Some(Section { spare_mm: 12, take_in_limit_mm: Some(25), alter_minutes: 20 });
+    let gown = Gown {
+        chart: vec![
+            ChartSize { name: "10".into(), fits: Measurements { bust: 900, waist: 700, hip: 980 } },
+            ChartSize { name: "12".into(), fits: Measurements { bust: 940, waist: 740, hip: 1020 } },
+        ],
+        seams: vec![Seam {
+            name: "side".into(),
+            is_pair: true,
+            open_minutes: 15,
+            close_minutes: 25,
+            bust: section.clone(),
+            waist: section.clone(),
+            hip: section,
+        }],
+        lace: vec![Lace {
+            name: "bodice".into(),
+            covers: vec![Place { seam: "side".into(), level: Level::Bust }],
+            lift_minutes: 40,
+            replace_minutes: 110,
+        }],
+    };
+    // Rates are in cents an hour.
+    let workroom = Workroom {
+        sewing_rate: 5500,
+        lace_rate: 7000,
+        fitting_rate: 4000,
+        fitting_minutes: 45,
+        baste_over_mm: 25,
+    };
+
+    let bride = Measurements { bust: 900, waist: 720, hip: 1000 };
+    let advice = advise(&bride, &gown, &workroom, DEFAULT_SEARCH_STEPS)?;
+    let best = advice.ranked.first().ok_or("no size can be altered to fit")?;
+    println!("Order size {}, for {} cents of work", best.size.name, best.price_cents);
+    for task in &best.tasks {
+        println!("{}", task.description);
+    }
+    Ok(())
+}
+```
+
+- A chart gives the body that each size fits, and not the garment's own measurements.
+- `spare_mm` is what a seam can add to the girth, counting both of its edges. For a pair, it's for each of the two seams, while minutes are for both together.
+- Seams are chosen for the lowest price, counting the lace over them. The last argument limits that search, to about a tenth of a second for each size. A gown with 16 seams and 30 pieces of lace took 25 ms for a whole chart of 20 sizes. With 24 seams, the limit was reached for a few distant sizes. Such a quote still fits and has its true price, but its `is_cheapest` is false, and it may rank lower than it deserves.
+
+## What's proved
+These hold for every answer that `advise` gives. The claims are in gown.stet, and their terms in src/rules.stet.
+
+- No seam is let out beyond its spare fabric or taken in past its limit, and the two seams of a pair change by amounts within 1 mm of each other.
+- At the bust, the waist and the hip, the changes add up exactly to the difference between the bride and the size.
+- Each size is listed once. It's refused if all of the seams together can't make up a difference, and ranked otherwise.
+- A piece of lace has one task to lift it and one to replace it if any alteration lies beneath it, and otherwise none. In the same way, a seam is opened and closed once if it's altered.
+- Tasks come in this order: pinning, lifting lace, opening seams, altering, the basted fitting, closing seams, replacing lace, the final fitting.
+- A quote's price is the sum of its tasks' prices, and no quote is ranked ahead of a cheaper one.
+- A gown is rejected as a `BadGown` just when its chart is empty, it repeats a name, or its lace covers a seam that it doesn't have.
+
+## What's only tested or checked
+The search isn't proved. That the seams it picks have enough room is checked on every call. That they're the cheapest is tested on small random gowns, against a model that tries every set.
+
+Also only tested are each task's minutes, price and wording, which fittings are needed, the order of overlapping lace, how evenly seams share a change, the order of sizes at the same price, the figures in a refusal, and the Rust caller. It isn't proved that a call never panics. If one did, Rust would get an error and no advice.
