@@ -65,7 +65,7 @@ export fn advise(
   }
 
   claim if succeeds {
-    every quote in result.ranked { is_sound(bride, gown, quote) }
+    every quote in result.ranked { is_sound(bride, gown, workroom, quote) }
   }
 
   if gown.find_mistake() is some(mistake) { fail mistake }
@@ -85,7 +85,7 @@ export fn advise(
 }
 
 // All that has to be true of a quote.
-spec fn is_sound(bride: Measurements, gown: Gown, quote: Quote) -> Bool {
+spec fn is_sound(bride: Measurements, gown: Gown, workroom: Workroom, quote: Quote) -> Bool {
   work = rules.work_of(quote.tasks)
   alterations = rules.alterations_of(work)
   rules.stays_within_fabric(gown.seams, alterations)
@@ -93,6 +93,8 @@ spec fn is_sound(bride: Measurements, gown: Gown, quote: Quote) -> Bool {
     and rules.charges_lace_once(gown, alterations, work)
     and rules.opens_seams_once(gown, alterations, work)
     and rules.is_in_order(work)
+    and (every task in quote.tasks { rules.is_priced_right(gown, workroom, task) })
+    and rules.pays_for_lace_once(gown, workroom, quote.tasks)
     and quote.price_cents == quote.tasks.sum(task => task.price_cents)
 }
 
@@ -127,12 +129,21 @@ fn make_quote(
   workroom: Workroom,
   search_steps: Size,
 ) -> Quote {
-  claim result.size == size and is_sound(bride, gown, result)
+  claim result.size == size and is_sound(bride, gown, workroom, result)
 
   choice = choose_sections(bride, size, gown, workroom, search_steps)
   alterations = fit(bride, size, gown.seams, choice.sections)
   is_basted = Level.all.any(level => size.difference(bride, level).abs() > workroom.baste_over_mm)
   tasks = list_work(gown, alterations, is_basted).map(work => to_task(work, gown, workroom))
+  prove rules.pays_for_lace_once(gown, workroom, tasks) by {
+    prove every at, piece in gown.lace {
+      rules.paid_for_lace(tasks, at)
+        == rules.lifts_needed(gown.seams, alterations, piece) * rules.lace_cents(piece, workroom)
+    } by {
+      rules.paid_for_each_task(gown, workroom, tasks, at)
+    }
+  }
+
   Quote {
     size,
     tasks,

@@ -1,5 +1,6 @@
 // What the workroom charges for its time.
 
+import ./rules
 import ./sizes { Millimeters }
 
 pub type Minutes = u16
@@ -19,4 +20,8 @@ pub data Workroom {
 }
 
 // Returns the price of some work, to the nearest cent. Half a cent rounds up.
-pub fn price(minutes: Minutes, rate: HourlyRate) -> Size { (Int(minutes) * rate + 30) / 60 }
+pub fn price(minutes: Minutes, rate: HourlyRate) -> Size {
+  claim result == rules.cents_for(minutes, rate)
+
+  (Int(minutes) * rate + 30) / 60
+}

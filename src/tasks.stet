@@ -123,7 +123,7 @@ fn seams_to_open(gown: Gown, alterations: [Alteration]) -> List<Size> {
 }
 
 pub fn to_task(work: Work, gown: Gown, workroom: Workroom) -> Task {
-  claim result.work == work
+  claim result.work == work and rules.is_priced_right(gown, workroom, result)
 
   minutes = minutes_for(work, gown, workroom)
   price_cents = price(minutes, rate_for(work, workroom))

@@ -1,7 +1,7 @@
 import /gown { Quote, advise }
-import /src/labor { price }
+import /src/labor { Workroom, price }
 import /src/sizes { Measurements }
-import ./samples { body, one_size, seam, ticket, workroom }
+import ./samples { body, lace_over, one_size, seam, ticket, workroom }
 
 fn quote_for(bride: Measurements) -> Quote {
   advise(bride, one_size([seam("side", 15, is_pair: true)]), workroom).ranked[0]
@@ -24,6 +24,21 @@ test "a seam is opened and closed once, around all of its alterations" {
   ]
 
   expect quote.price_cents == 10_000
+}
+
+test "each task takes the minutes that the gown or the workroom gives for it" {
+  gown = one_size([seam("back", 30)], [lace_over("sash", [("back", :waist)])])
+  quote = advise(body(900, 725, 1000), gown, Workroom { ..workroom, fitting_minutes: 45 }).ranked[0]
+  expect quote.tasks.map(task => "{task.minutes} min, {task.price_cents}: {task.description}") == [
+    "45 min, 2250: Fitting: pin the changes",
+    "15 min, 3000: Lift the sash lace",
+    "5 min, 500: Open the back seam",
+    "20 min, 2000: Let out the back seam at the waist: 25 mm",
+    "45 min, 2250: Fitting: try the basted seams",
+    "10 min, 1000: Close the back seam",
+    "40 min, 8000: Replace the sash lace",
+    "45 min, 2250: Fitting: try the finished gown",
+  ]
 }
 
 test "a size that already fits is only tried on" {
