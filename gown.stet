@@ -65,13 +65,26 @@ export fn advise(
   }
 
   claim if succeeds {
+    every j in 0..result.ranked.size {
+      every i in 0..j {
+        ranks_ahead(bride, gown.chart, result.ranked[i], result.ranked[j])
+      }
+    }
+  }
+
+  claim if succeeds {
     every quote in result.ranked { is_sound(bride, gown, workroom, quote) }
   }
 
   if gown.find_mistake() is some(mistake) { fail mistake }
 
   var ranked = List<Quote>(), refused = List<Refusal>()
-  for size in gown.chart {
+  for at, size in gown.chart {
+    invariant every quote in ranked { gown.chart[..at].has(quote.size) }
+    invariant every j in 0..ranked.size {
+      every i in 0..j { appears_before(gown.chart, ranked[i].size, ranked[j].size) }
+    }
+
     shortfalls = find_shortfalls(bride, size, gown.seams)
     if shortfalls.is_empty() {
       ranked.push(make_quote(bride, size, gown, workroom, search_steps))
@@ -80,7 +93,7 @@ export fn advise(
     }
   }
 
-  sort_best_first(edit ranked, bride)
+  sort_best_first(edit ranked, bride, proof_only(gown.chart))
   Advice { ranked, refused }
 }
 
@@ -98,12 +111,30 @@ spec fn is_sound(bride: Measurements, gown: Gown, workroom: Workroom, quote: Quo
     and quote.price_cents == quote.tasks.sum(task => task.price_cents)
 }
 
+// The lower price wins. Then it's the fewer millimeters to change, the fewer to let out, and the
+// earlier place in the chart.
+spec fn ranks_ahead(bride: Measurements, chart: [ChartSize], a: Quote, b: Quote) -> Bool {
+  if a.price_cents != b.price_cents { return a.price_cents < b.price_cents }
+
+  more_change = rules.mm_to_change(bride, b.size) - rules.mm_to_change(bride, a.size)
+  if more_change != 0 { return more_change > 0 }
+
+  more_let_out = rules.mm_to_let_out(bride, b.size) - rules.mm_to_let_out(bride, a.size)
+  if more_let_out != 0 { return more_let_out > 0 }
+
+  appears_before(chart, a.size, b.size)
+}
+
 // Of two sizes at the same price, the closer one ranks first. After that it's the one that's let
 // out less, since letting out can show the old stitching, and uses up what's spare.
-fn sort_best_first(edit quotes: List<Quote>, bride: Measurements) {
+fn sort_best_first(edit quotes: List<Quote>, bride: Measurements, chart: ProofOnly<[ChartSize]>) {
+  proved require every j in 0..quotes.size {
+    every i in 0..j { appears_before(chart, quotes[i].size, quotes[j].size) }
+  }
+
   claim is_permutation(quotes, old quotes)
   claim every j in 0..quotes.size {
-    every i in 0..j { quotes[i].price_cents <= quotes[j].price_cents }
+    every i in 0..j { ranks_ahead(bride, chart, quotes[i], quotes[j]) }
   }
 
   quotes.sort_by(quote => {

@@ -17,6 +17,15 @@ pub spec fn needed_mm(bride: Measurements, size: ChartSize, level: Level) -> Int
   }
 }
 
+// How many millimeters a size has to change in all, whichever the direction.
+pub spec fn mm_to_change(bride: Measurements, size: ChartSize) -> Int {
+  Level.all.sum(level => max(needed_mm(bride, size, level), -needed_mm(bride, size, level)))
+}
+
+pub spec fn mm_to_let_out(bride: Measurements, size: ChartSize) -> Int {
+  Level.all.sum(level => max(needed_mm(bride, size, level), 0))
+}
+
 pub spec fn section_at(seam: Seam, level: Level) -> Section? {
   match level {
     :bust => seam.bust

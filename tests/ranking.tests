@@ -23,6 +23,16 @@ test "when they're as close, taking in comes before letting out, and then the ch
   expect ranking([body(900, 690, 1000), body(900, 700, 1010), body(900, 710, 1000)]) == "B C A"
 }
 
+test "every level counts toward how close a size is" {
+  farther = each(body(907, 705, 1005), body(905, 707, 1005), body(905, 705, 1007))
+  expect ranking([farther, body(905, 705, 1005)]) == "B A"
+}
+
+test "every level counts toward how far a size is let out" {
+  let_out = each(body(895, 705, 1005), body(905, 695, 1005), body(905, 705, 995))
+  expect ranking([let_out, body(905, 705, 1005)]) == "B A"
+}
+
 test "a refused size isn't ranked, however close it is" {
   expect ranking([body(900, 684, 1000), body(930, 730, 1030)]) == "B"
   expect ranking([body(900, 684, 1000)]) == ""
