@@ -33,6 +33,7 @@ pub fn fit(
 ) -> List<Alteration> {
   claim rules.stays_within_fabric(seams, result)
   claim rules.makes_it_fit(bride, size, result)
+  claim rules.wastes_no_work(bride, size, result)
 
   bust = share_out(seams, chosen, :bust, size.difference(bride, :bust))
   waist = share_out(seams, chosen, :waist, size.difference(bride, :waist))
@@ -49,6 +50,7 @@ fn share_out(
 ) -> List<Alteration> {
   claim rules.stays_within_fabric(seams, result)
   claim every alteration in result { alteration.level == level }
+  claim every alteration in result { rules.is_toward(alteration.change, difference) }
   claim every other: Level {
     rules.added_mm(result, other) == if other == level { difference } else { 0 }
   }

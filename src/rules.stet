@@ -1,7 +1,7 @@
 // The terms in which the claims state NOTES.md's rules. They're only for proofs, and they call none
 // of the code that they judge.
 
-import ./alterations { Alteration }
+import ./alterations { Alteration, Change }
 import ./design { Gown }
 import ./labor { Minutes, Workroom }
 import ./lace { Lace }
@@ -73,6 +73,25 @@ pub spec fn makes_it_fit(bride: Measurements, size: ChartSize, alterations: [Alt
   every level: Level {
     added_mm(alterations, level) == needed_mm(bride, size, level)
   }
+}
+
+// The change moves at least a millimeter, and nothing moves away from what's needed. The left seam
+// of a pair has any odd millimeter, so it's only the right one that may stay as it is.
+pub spec fn is_toward(change: Change, needed: Int) -> Bool {
+  match change {
+    :single(mm) => needed > 0 and mm > 0 or needed < 0 and mm < 0
+    :pair(left, right) => needed > 0 and left > 0 and left >= right >= 0
+      or needed < 0 and left < 0 and left <= right <= 0
+  }
+}
+
+// No alteration is for nothing, and none undoes another.
+pub spec fn wastes_no_work(
+  bride: Measurements,
+  size: ChartSize,
+  alterations: [Alteration],
+) -> Bool {
+  every each in alterations { is_toward(each.change, needed_mm(bride, size, each.level)) }
 }
 
 // Returns how much of `needed` a seam or a pair could make up, in its direction.

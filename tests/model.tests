@@ -171,6 +171,7 @@ fn Order.sew(self, quote: Quote) {
         expect amounts.all(
           mm => spot.least() <= mm <= spot.section.spare_mm and (mm - amounts[0]).abs() <= 1
         )
+        expect amounts.all(mm => mm == 0 or mm.sign() == @needed(quote.size, spot.level).sign())
         added[Int(spot.level)] += amounts.sum()
         altered.push(spot)
       }
