@@ -20,7 +20,7 @@ SPEC.md is a short brief. These are the choices that its owner may want to chang
 ## Other rules
 - Every quote ends with a final fitting. Any alteration adds a pinning fitting, and a difference above the workroom's `baste_over_mm` at any level adds a basted one.
 - The time to alter a section doesn't depend on how far it moves.
-- The seams that are chosen share a difference in proportion to how far each can move. A seam with no take-in limit counts as able to take the whole difference.
+- The seams that are chosen share a difference in proportion to how far each can move, and each share is its exact amount rounded up or down. A seam with no take-in limit counts as able to take the whole difference, so a pair of them counts for twice that.
 - The left seam of a pair takes an odd millimeter. A pair is priced as one job, even if only its left seam moves.
 - Lace comes off only for an alteration at a seam and level that it covers. Opening the same seam at another level leaves it on.
 - Lace is lifted in the order that it's listed, and replaced in reverse. A piece that lies on top of another has to list the lower one's places too, if it must come off for them.

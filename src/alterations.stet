@@ -34,6 +34,7 @@ pub fn fit(
   claim rules.stays_within_fabric(seams, result)
   claim rules.makes_it_fit(bride, size, result)
   claim rules.wastes_no_work(bride, size, result)
+  claim rules.shares_in_proportion(bride, size, seams, result)
 
   bust = share_out(seams, chosen, :bust, size.difference(bride, :bust))
   waist = share_out(seams, chosen, :waist, size.difference(bride, :waist))
@@ -51,6 +52,10 @@ fn share_out(
   claim rules.stays_within_fabric(seams, result)
   claim every alteration in result { alteration.level == level }
   claim every alteration in result { rules.is_toward(alteration.change, difference) }
+  claim every a in result {
+    every b in result { rules.are_in_proportion(seams, a, b, difference) }
+  }
+
   claim every other: Level {
     rules.added_mm(result, other) == if other == level { difference } else { 0 }
   }
@@ -64,10 +69,27 @@ fn share_out(
   for at, share in shares {
     invariant every alteration in alterations { alteration.level == level and alteration.seam < at }
     invariant rules.added_mm(alterations, level) == difference.sign() * shares[..at].sum()
+    invariant every each in alterations { rules.moved_mm(each.change) == shares[each.seam] }
+    invariant every each in alterations {
+      rules.reach_of(seams, each, difference) == rooms[each.seam] > 0
+    }
 
     if share == 0 { continue }
     change = divide(seams[at], if difference > 0 { share } else { -share })
     alterations.push(Alteration { seam: at, level, change })
+  }
+
+  prove every a in alterations {
+    every b in alterations { rules.are_in_proportion(seams, a, b, difference) }
+  } by {
+    rules.rounded_shares_agree(
+      shares[a.seam],
+      rooms[a.seam],
+      shares[b.seam],
+      rooms[b.seam],
+      difference.abs(),
+      rooms.sum(),
+    )
   }
 
   alterations
@@ -79,18 +101,26 @@ fn in_proportion(total: Room, rooms: [Room]) -> List<Room> {
   require total <= rooms.sum(room => Int(room)), "the chosen seams have too little room"
   claim result.size == rooms.size and result.sum() == total
   claim every at in 0..rooms.size { result[at] <= rooms[at] }
+  claim every at in 0..rooms.size {
+    total == 0 or rules.is_rounded_from(result[at], total * rooms[at], rooms.sum())
+  }
 
-  var shares = List<Room>(), unshared = Int(total), room_left = rooms.sum(room => Int(room))
+  if total == 0 { return List.filled(rooms.size, 0) }
+
+  // What one share loses by rounding down is carried to the next, so it never builds up.
+  all_rooms = rooms.sum(room => Int(room))
+  var shares = List<Room>(), carry = 0
   for at, room in rooms {
-    invariant 0 <= unshared <= room_left and room_left == rooms[at..].sum()
-    invariant shares.size == at and shares.sum() + unshared == total
-    invariant every done in 0..at { shares[done] <= rooms[done] }
+    invariant shares.size == at and 0 <= carry < all_rooms
+    invariant shares.sum() * all_rooms + carry == total * rooms[..at].sum()
+    invariant every done in 0..at {
+      shares[done] <= rooms[done]
+        and rules.is_rounded_from(shares[done], total * rooms[done], all_rooms)
+    }
 
-    // Rounding down leaves a little more for the rooms that follow, and the last takes the rest.
-    share = if room == 0 { 0 } else { unshared * room / room_left }
-    shares.push(share)
-    unshared -= share
-    room_left -= room
+    due = total * room + carry
+    shares.push(due / all_rooms)
+    carry = due % all_rooms
   }
 
   shares

@@ -102,6 +102,46 @@ pub spec fn reach_mm(seam: Seam, level: Level, needed: Int) -> Int {
   if section.take_in_limit_mm is some(limit) { sides * limit } else { sides * -needed }
 }
 
+pub spec fn reach_of(seams: [Seam], alteration: Alteration, needed: Int) -> Int {
+  seam = seams.get(alteration.seam) else return 0
+  reach_mm(seam, alteration.level, needed)
+}
+
+// How far a seam or a pair moves, whichever the direction.
+pub spec fn moved_mm(change: Change) -> Int {
+  match change {
+    :single(mm) => max(mm, -mm)
+    :pair(left, right) => max(left + right, -left - right)
+  }
+}
+
+// The two would use the same fraction of their reach, if each moved by less than 1 mm more or less.
+pub spec fn are_in_proportion(seams: [Seam], a: Alteration, b: Alteration, needed: Int) -> Bool {
+  reach_a = reach_of(seams, a, needed)
+  reach_b = reach_of(seams, b, needed)
+  (moved_mm(a.change) - 1) * reach_b < (moved_mm(b.change) + 1) * reach_a
+}
+
+pub spec fn shares_in_proportion(
+  bride: Measurements,
+  size: ChartSize,
+  seams: [Seam],
+  alterations: [Alteration],
+) -> Bool {
+  every a in alterations {
+    every b in alterations {
+      if a.level == b.level {
+        are_in_proportion(seams, a, b, needed_mm(bride, size, a.level))
+      }
+    }
+  }
+}
+
+// `share` is less than 1 away from `dividend / divisor`.
+pub spec fn is_rounded_from(share: Int, dividend: Int, divisor: Int) -> Bool {
+  (share - 1) * divisor < dividend < (share + 1) * divisor
+}
+
 pub spec fn can_reach(seams: [Seam], level: Level, needed: Int) -> Bool {
   max(needed, -needed) <= seams.sum(seam => reach_mm(seam, level, needed))
 }
@@ -288,4 +328,21 @@ pub proof fn paid_for_each_task(gown: Gown, workroom: Workroom, tasks: [Task], a
   if tasks.size > 0 {
     paid_for_each_task(gown, workroom, tasks[..tasks.size - 1], at)
   }
+}
+
+// Two shares that are rounded from the same fraction of their rooms are in proportion.
+pub proof fn rounded_shares_agree(
+  a: Int,
+  room_a: Int,
+  b: Int,
+  room_b: Int,
+  total: Int,
+  whole: Int,
+) {
+  require room_a > 0, room_b > 0, whole > 0
+  require is_rounded_from(a, total * room_a, whole), is_rounded_from(b, total * room_b, whole)
+  claim (a - 1) * room_b < (b + 1) * room_a
+
+  prove (a - 1) * whole * room_b < total * room_a * room_b
+  prove total * room_b * room_a < (b + 1) * whole * room_a
 }

@@ -1,6 +1,6 @@
 import /gown { advise }
 import /src/alterations { Change }
-import /src/seams { Seam }
+import /src/seams { Seam, Section }
 import ./samples { alterations_in, body, one_size, seam, workroom }
 
 fn waist_changes(waist: Int, seams: List<Seam>) -> List<Change> {
@@ -11,6 +11,31 @@ fn waist_changes(waist: Int, seams: List<Seam>) -> List<Change> {
 test "seams share a difference in proportion to their spare fabric" {
   expect waist_changes(724, [seam("front", 10), seam("back", 20)])
     == [:single(mm: 8), :single(mm: 16)]
+}
+
+test "a large difference is shared in proportion too" {
+  expect waist_changes(790, [seam("front", 40), seam("back", 80)])
+    == [:single(mm: 30), :single(mm: 60)]
+}
+
+test "seams that are taken in share by their limits, and a pair counts twice" {
+  expect waist_changes(625, [seam("side", 0, is_pair: true), seam("back", 50)])
+    == [:pair(left_mm: -25, right_mm: -25), :single(mm: -25)]
+}
+
+test "a seam with no take-in limit shares as if it could take the whole difference" {
+  unlimited = Section { spare_mm: 0, take_in_limit_mm: none, alter_minutes: 200 }
+  gown = one_size([seam("front", 0), Seam { ..seam("back", 0), waist: unlimited }])
+
+  // A full search would use the unlimited seam alone.
+  quote = advise(body(900, 640, 1000), gown, workroom, search_steps: 0).ranked[0]
+  expect alterations_in(quote).map(each => each.change) == [:single(mm: -20), :single(mm: -40)]
+}
+
+test "rounding doesn't pile up on the last seam" {
+  // The exact shares are 9.5, 9.5, 9.5 and 28.5.
+  expect waist_changes(757, [seam("a", 10), seam("b", 10), seam("c", 10), seam("d", 30)])
+    == [:single(mm: 9), :single(mm: 10), :single(mm: 9), :single(mm: 29)]
 }
 
 test "no millimeter is lost to rounding" {
