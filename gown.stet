@@ -107,6 +107,7 @@ spec fn is_sound(bride: Measurements, gown: Gown, workroom: Workroom, quote: Quo
     and rules.shares_in_proportion(bride, quote.size, gown.seams, alterations)
     and rules.charges_lace_once(gown, alterations, work)
     and rules.opens_seams_once(gown, alterations, work)
+    and rules.has_its_fittings(alterations, rules.needs_basting(bride, quote.size, workroom), work)
     and rules.is_in_order(work)
     and (every task in quote.tasks { rules.is_priced_right(gown, workroom, task) })
     and rules.pays_for_lace_once(gown, workroom, quote.tasks)

@@ -7,7 +7,7 @@ import ./labor { Minutes, Workroom }
 import ./lace { Lace }
 import ./seams { Seam, Section }
 import ./sizes { ChartSize, Level, Measurements }
-import ./tasks { Task, Work }
+import ./tasks { Fitting, Task, Work }
 
 pub spec fn needed_mm(bride: Measurements, size: ChartSize, level: Level) -> Int {
   match level {
@@ -221,6 +221,24 @@ pub spec fn opens_seams_once(gown: Gown, alterations: [Alteration], work: [Work]
   }
 }
 
+pub spec fn fittings(work: [Work], kind: Fitting) -> Int {
+  work.count(each => each is :fitting(fitting) and fitting == kind)
+}
+
+pub spec fn needs_basting(bride: Measurements, size: ChartSize, workroom: Workroom) -> Bool {
+  any level: Level {
+    needed_mm(bride, size, level) > workroom.baste_over_mm
+      or -needed_mm(bride, size, level) > workroom.baste_over_mm
+  }
+}
+
+// There's one final fitting, one to pin any alterations, and one more if they're basted.
+pub spec fn has_its_fittings(alterations: [Alteration], is_basted: Bool, work: [Work]) -> Bool {
+  fittings(work, :pinning) == (if alterations.size > 0 { 1 } else { 0 })
+    and fittings(work, :basted) == (if is_basted { 1 } else { 0 })
+    and fittings(work, :final) == 1
+}
+
 // Returns none for work on a piece, a seam or a section that the gown doesn't have.
 pub spec fn minutes_needed(gown: Gown, workroom: Workroom, work: Work) -> Minutes? {
   match work {
@@ -291,13 +309,26 @@ pub spec fn stage(work: Work) -> Int {
   }
 }
 
+// Lace that's listed first lies on top, so it comes off first and goes back last.
+pub spec fn may_precede(first: Work, second: Work) -> Bool {
+  if first is :lift_lace(upper) and second is :lift_lace(lower) { return upper < lower }
+  if first is :replace_lace(lower) and second is :replace_lace(upper) { return upper < lower }
+  stage(first) <= stage(second)
+}
+
 pub spec fn is_in_order(work: [Work]) -> Bool {
   every j in 0..work.size {
-    every i in 0..j { stage(work[i]) <= stage(work[j]) }
+    every i in 0..j { may_precede(work[i], work[j]) }
   }
 }
 
-// The two lemmas below are about work that has its alterations in the middle.
+pub spec fn is_rising(positions: [Size]) -> Bool {
+  every j in 0..positions.size {
+    every i in 0..j { positions[i] < positions[j] }
+  }
+}
+
+// The three lemmas below are about work that has its alterations in the middle.
 
 pub proof fn alterations_of_middle(before: [Work], alterations: [Alteration], after: [Work]) {
   require every each in before { each is not :alter(_) },
@@ -314,6 +345,15 @@ pub proof fn counts_of_middle(before: [Work], alterations: [Alteration], after: 
   claim lifts(work, at) == lifts(before, at) and openings(work, at) == openings(before, at)
   claim closings(work, at) == closings(after, at)
     and replacements(work, at) == replacements(after, at)
+}
+
+pub proof fn fittings_of_middle(before: [Work], alterations: [Alteration], after: [Work]) {
+  require every each in before { stage(each) < 4 }, every each in after { stage(each) > 4 }
+
+  spec work = before + alterations.map(alteration => Work.alter(alteration)) + after
+  claim fittings(work, :pinning) == fittings(before, :pinning)
+  claim fittings(work, :basted) == fittings(after, :basted)
+  claim fittings(work, :final) == fittings(after, :final)
 }
 
 // What's paid for a piece of lace follows from how many tasks it has.

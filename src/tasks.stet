@@ -31,6 +31,7 @@ pub fn list_work(gown: Gown, alterations: [Alteration], is_basted: Bool) -> List
   claim rules.alterations_of(result) == alterations
   claim rules.charges_lace_once(gown, alterations, result)
   claim rules.opens_seams_once(gown, alterations, result)
+  claim rules.has_its_fittings(alterations, is_basted, result)
   claim rules.is_in_order(result)
 
   pieces = lace_to_lift(gown, alterations)
@@ -42,6 +43,7 @@ pub fn list_work(gown: Gown, alterations: [Alteration], is_basted: Bool) -> List
 
   spec work = before + altering + after
   proof rules.alterations_of_middle(before, alterations, after)
+  proof rules.fittings_of_middle(before, alterations, after)
   prove every at: Int {
     rules.lifts(work, at) == rules.lifts(before, at)
       and rules.openings(work, at) == rules.openings(before, at)
@@ -55,7 +57,9 @@ pub fn list_work(gown: Gown, alterations: [Alteration], is_basted: Bool) -> List
 }
 
 fn preparation(pieces: [Size], seams: [Size], is_pinned: Bool) -> List<Work> {
+  proved require rules.is_rising(pieces)
   claim rules.is_in_order(result) and every each in result { rules.stage(each) < 4 }
+  claim rules.fittings(result, :pinning) == if is_pinned { 1 } else { 0 }
   claim every at: Int { rules.lifts(result, at) == pieces.count(each => each == at) }
   claim every at: Int {
     rules.openings(result, at) == seams.count(each => each == at)
@@ -69,7 +73,10 @@ fn preparation(pieces: [Size], seams: [Size], is_pinned: Bool) -> List<Work> {
 }
 
 fn finishing(pieces: [Size], seams: [Size], is_basted: Bool) -> List<Work> {
+  proved require rules.is_rising(pieces)
   claim rules.is_in_order(result) and every each in result { rules.stage(each) > 4 }
+  claim rules.fittings(result, :basted) == if is_basted { 1 } else { 0 }
+  claim rules.fittings(result, :final) == 1
   claim every at: Int {
     rules.closings(result, at) == seams.count(each => each == at)
   }
@@ -87,6 +94,7 @@ fn finishing(pieces: [Size], seams: [Size], is_basted: Bool) -> List<Work> {
 }
 
 fn lace_to_lift(gown: Gown, alterations: [Alteration]) -> List<Size> {
+  claim rules.is_rising(result)
   claim every at in 0..gown.lace.size {
     result.count(piece => piece == at) == rules.lifts_needed(gown.seams, alterations, gown.lace[at])
   }

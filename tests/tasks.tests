@@ -47,6 +47,7 @@ test "a size that already fits is only tried on" {
 
 test "a large change in either direction adds a fitting" {
   expect fitting_count(body(920, 680, 1020)) == 2
+  expect fitting_count(body(921, 700, 1000)) == 3
   expect fitting_count(body(900, 721, 1000)) == 3
   expect fitting_count(body(900, 700, 979)) == 3
 }
