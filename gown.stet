@@ -57,6 +57,12 @@ export fn advise(
       == gown.chart.filter(size => not rules.can_fit(bride, size, gown.seams))
   }
 
+  claim if succeeds {
+    every refusal in result.refused {
+      rules.explains_refusal(bride, refusal.size, gown.seams, refusal.shortfalls)
+    }
+  }
+
   // No size is ranked ahead of a cheaper one.
   claim if succeeds {
     every j in 0..result.ranked.size {
@@ -152,6 +158,7 @@ fn sort_best_first(edit quotes: List<Quote>, bride: Measurements, chart: ProofOn
 
 fn find_shortfalls(bride: Measurements, size: ChartSize, seams: [Seam]) -> List<Shortfall> {
   claim result.is_empty() == rules.can_fit(bride, size, seams)
+  claim rules.explains_refusal(bride, size, seams, result)
 
   Level.all.filter_map(level => find_shortfall(seams, level, size.difference(bride, level)))
 }

@@ -5,7 +5,7 @@ import ./alterations { Alteration, Change }
 import ./design { Gown }
 import ./labor { Minutes, Workroom }
 import ./lace { Lace }
-import ./seams { Seam, Section }
+import ./seams { Seam, Section, Shortfall }
 import ./sizes { ChartSize, Level, Measurements }
 import ./tasks { Fitting, Task, Work }
 
@@ -150,6 +150,25 @@ pub spec fn can_fit(bride: Measurements, size: ChartSize, seams: [Seam]) -> Bool
   can_reach(seams, :bust, needed_mm(bride, size, :bust))
     and can_reach(seams, :waist, needed_mm(bride, size, :waist))
     and can_reach(seams, :hip, needed_mm(bride, size, :hip))
+}
+
+pub spec fn is_true_shortfall(seams: [Seam], needed: Int, shortfall: Shortfall) -> Bool {
+  shortfall.needed_mm == needed
+    and shortfall.available_mm == seams.sum(seam => reach_mm(seam, shortfall.level, needed))
+}
+
+// There's one shortfall, with the right figures, for each level that the seams can't reach.
+pub spec fn explains_refusal(
+  bride: Measurements,
+  size: ChartSize,
+  seams: [Seam],
+  shortfalls: [Shortfall],
+) -> Bool {
+  shortfalls.map(each => each.level)
+      == Level.all.filter(level => not can_reach(seams, level, needed_mm(bride, size, level)))
+    and every each in shortfalls {
+      is_true_shortfall(seams, needed_mm(bride, size, each.level), each)
+    }
 }
 
 pub spec fn is_well_described(gown: Gown) -> Bool {

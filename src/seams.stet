@@ -76,6 +76,9 @@ Shortfall is Shown {
 
 pub fn find_shortfall(seams: [Seam], level: Level, difference: Difference) -> Shortfall? {
   claim (result is none) == rules.can_reach(seams, level, difference)
+  claim if result is some(shortfall) {
+    shortfall.level == level and rules.is_true_shortfall(seams, difference, shortfall)
+  }
 
   available_mm = seams.sum(seam => seam.room(level, difference))
   if difference.abs() <= available_mm { return none }

@@ -1,5 +1,5 @@
 import /gown { Advice, advise }
-import /src/design { Gown }
+import /src/design { BadGown, Gown }
 import ./samples { body, lace_over, one_size, seam, workroom }
 
 fn try_on(gown: Gown) -> Advice { advise(body(900, 700, 1000), gown, workroom) }
@@ -22,6 +22,24 @@ test "a piece of lace can't be listed twice" {
   at_waist = lace_over("sash", [("back", :waist)])
   at_hip = lace_over("sash", [("back", :hip)])
   expect try_on(one_size([seam("back", 5)], [at_waist, at_hip])) fails :repeated_lace("sash")
+}
+
+test "each mistake is put in words" {
+  mistakes: List<BadGown> = [
+    :empty_chart,
+    :repeated_size("10"),
+    :repeated_seam("back"),
+    :repeated_lace("sash"),
+    :unknown_seam("sash", "Back"),
+  ]
+
+  expect mistakes.map(mistake => "{mistake}") == [
+    "the chart has no sizes",
+    "two sizes are named '10'",
+    "two seams are named 'back'",
+    "two pieces of lace are named 'sash'",
+    "the lace 'sash' covers 'Back', but no seam has that name",
+  ]
 }
 
 test "lace has to lie over a seam that the gown has" {
