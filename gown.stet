@@ -170,6 +170,7 @@ fn make_quote(
   workroom: Workroom,
   search_steps: Size,
 ) -> Quote {
+  proved require rules.can_fit(bride, size, gown.seams)
   claim result.size == size and is_sound(bride, gown, workroom, result)
 
   choice = choose_sections(bride, size, gown, workroom, search_steps)

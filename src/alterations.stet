@@ -23,14 +23,14 @@ pub fn Change.total_mm(self) -> Int {
   }
 }
 
-// Returns the alterations that fit `size` to the bride, from the top down. The chosen sections must
-// have enough room between them.
+// Returns the alterations that fit `size` to the bride, from the top down.
 pub fn fit(
   bride: Measurements,
   size: ChartSize,
   seams: [Seam],
   chosen: [(Size, Level)],
 ) -> List<Alteration> {
+  proved require rules.has_enough_room(bride, size, seams, chosen)
   claim rules.stays_within_fabric(seams, result)
   claim rules.makes_it_fit(bride, size, result)
   claim rules.wastes_no_work(bride, size, result)
@@ -49,6 +49,8 @@ fn share_out(
   level: Level,
   difference: Difference,
 ) -> List<Alteration> {
+  proved require chosen.all_distinct(each => each)
+  proved require difference.abs() <= rules.chosen_reach(seams, chosen, level, difference)
   claim rules.stays_within_fabric(seams, result)
   claim every alteration in result { alteration.level == level }
   claim every alteration in result { rules.is_toward(alteration.change, difference) }
@@ -64,6 +66,9 @@ fn share_out(
     if chosen.has((at, level)) { seams[at].room(level, difference) } else { 0 }
   })
 
+  proof rules.reach_by_seam(seams, chosen, level, difference)
+  prove rooms.sum() == rules.chosen_reach(seams, chosen, level, difference)
+
   shares = in_proportion(difference.abs(), rooms)
   var alterations = List<Alteration>()
   for at, share in shares {
@@ -71,7 +76,7 @@ fn share_out(
     invariant rules.added_mm(alterations, level) == difference.sign() * shares[..at].sum()
     invariant every each in alterations { rules.moved_mm(each.change) == shares[each.seam] }
     invariant every each in alterations {
-      rules.reach_of(seams, each, difference) == rooms[each.seam] > 0
+      rules.reach_at(seams, each.seam, level, difference) == rooms[each.seam] > 0
     }
 
     if share == 0 { continue }
@@ -98,7 +103,7 @@ fn share_out(
 // Splits `total` into whole shares that use about the same fraction of each room, so that no seam
 // is worked to its limit while another has plenty left.
 fn in_proportion(total: Room, rooms: [Room]) -> List<Room> {
-  require total <= rooms.sum(room => Int(room)), "the chosen seams have too little room"
+  proved require total <= rooms.sum()
   claim result.size == rooms.size and result.sum() == total
   claim every at in 0..rooms.size { result[at] <= rooms[at] }
   claim every at in 0..rooms.size {

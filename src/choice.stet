@@ -2,7 +2,9 @@
 
 import ./design { Gown }
 import ./labor { Workroom, price }
-import ./search { Candidate, Puzzle, solve }
+import ./rules
+import ./search { Candidate, Puzzle, room_chosen, room_for, solve }
+import ./seams { Seam }
 import ./sizes { ChartSize, Level, Measurements }
 
 pub data Choice {
@@ -11,8 +13,8 @@ pub data Choice {
   is_cheapest: Bool,
 }
 
-// Returns the sections that can fit `size` to the bride for the least. The size must have no
-// shortfall. Fittings are left out of the price, since they don't depend on the choice.
+// Returns the sections that can fit `size` to the bride for the least. Fittings are left out of the
+// price, since they don't depend on the choice.
 pub fn choose_sections(
   bride: Measurements,
   size: ChartSize,
@@ -20,13 +22,29 @@ pub fn choose_sections(
   workroom: Workroom,
   step_limit: Size,
 ) -> Choice {
+  proved require rules.can_fit(bride, size, gown.seams)
+  claim rules.has_enough_room(bride, size, gown.seams, result.sections)
+
   var gaps = List<Size>(), candidates = List<Candidate>(), sections = List<(Size, Level)>()
   for gap, level in Level.all {
+    invariant gaps.size == gap and stand_for(candidates, sections, bride, size, gown.seams)
+    invariant every each in sections { Int(each.1) < gap }
+    invariant every done in 0..gap {
+      gaps[done] == rules.needed_mm(bride, size, Level.all[done]).abs()
+        and gaps[done] <= room_for(candidates, done)
+    }
+
     difference = size.difference(bride, level)
     gaps.push(difference.abs())
     if difference == 0 { continue }
 
     for at, seam in gown.seams {
+      invariant stand_for(candidates, sections, bride, size, gown.seams)
+      invariant every each in sections { Int(each.1) < gap or each.1 == level and each.0 < at }
+      invariant every done in 0..gap { gaps[done] <= room_for(candidates, done) }
+      invariant room_for(candidates, gap)
+        == gown.seams[..at].sum(each => rules.reach_mm(each, level, difference))
+
       section = seam.at(level) else continue
       room = seam.room(level, difference)
       if room == 0 { continue }
@@ -44,7 +62,34 @@ pub fn choose_sections(
 
   puzzle = Puzzle { gaps, candidates, overhead_prices: overhead_prices(gown, workroom) }
   solution = solve(puzzle, step_limit)
+  prove every level: Level {
+    rules.chosen_reach(
+      gown.seams,
+      solution.chosen.map(at => sections[at]),
+      level,
+      rules.needed_mm(bride, size, level),
+    ) == room_chosen(puzzle.candidates, solution.chosen, Int(level))
+  }
+
   Choice { sections: solution.chosen.map(at => sections[at]), is_cheapest: solution.is_cheapest }
+}
+
+// Each candidate stands for a different section, and has that section's room.
+spec fn stand_for(
+  candidates: [Candidate],
+  sections: [(Size, Level)],
+  bride: Measurements,
+  size: ChartSize,
+  seams: [Seam],
+) -> Bool {
+  candidates.size == sections.size
+    and sections.all_distinct(each => each)
+    and every i, section in sections {
+      (at, level) = section
+      candidates[i].gap == Int(level)
+        and candidates[i].room
+          == rules.reach_at(seams, at, level, rules.needed_mm(bride, size, level))
+    }
 }
 
 // The overheads are opening and closing each seam, and then lifting and replacing each piece of

@@ -102,9 +102,9 @@ pub spec fn reach_mm(seam: Seam, level: Level, needed: Int) -> Int {
   if section.take_in_limit_mm is some(limit) { sides * limit } else { sides * -needed }
 }
 
-pub spec fn reach_of(seams: [Seam], alteration: Alteration, needed: Int) -> Int {
-  seam = seams.get(alteration.seam) else return 0
-  reach_mm(seam, alteration.level, needed)
+pub spec fn reach_at(seams: [Seam], at: Int, level: Level, needed: Int) -> Int {
+  seam = seams.get(at) else return 0
+  reach_mm(seam, level, needed)
 }
 
 // How far a seam or a pair moves, whichever the direction.
@@ -117,8 +117,8 @@ pub spec fn moved_mm(change: Change) -> Int {
 
 // The two would use the same fraction of their reach, if each moved by less than 1 mm more or less.
 pub spec fn are_in_proportion(seams: [Seam], a: Alteration, b: Alteration, needed: Int) -> Bool {
-  reach_a = reach_of(seams, a, needed)
-  reach_b = reach_of(seams, b, needed)
+  reach_a = reach_at(seams, a.seam, a.level, needed)
+  reach_b = reach_at(seams, b.seam, b.level, needed)
   (moved_mm(a.change) - 1) * reach_b < (moved_mm(b.change) + 1) * reach_a
 }
 
@@ -150,6 +150,23 @@ pub spec fn can_fit(bride: Measurements, size: ChartSize, seams: [Seam]) -> Bool
   can_reach(seams, :bust, needed_mm(bride, size, :bust))
     and can_reach(seams, :waist, needed_mm(bride, size, :waist))
     and can_reach(seams, :hip, needed_mm(bride, size, :hip))
+}
+
+pub spec fn chosen_reach(seams: [Seam], chosen: [(Size, Level)], level: Level, needed: Int) -> Int {
+  chosen.sum(each => if each.1 == level { reach_at(seams, each.0, level, needed) } else { 0 })
+}
+
+// The chosen sections can make up every difference, with none of them counted twice.
+pub spec fn has_enough_room(
+  bride: Measurements,
+  size: ChartSize,
+  seams: [Seam],
+  chosen: [(Size, Level)],
+) -> Bool {
+  chosen.all_distinct(each => each) and every level: Level {
+    needed = needed_mm(bride, size, level)
+    max(needed, -needed) <= chosen_reach(seams, chosen, level, needed)
+  }
 }
 
 pub spec fn is_true_shortfall(seams: [Seam], needed: Int, shortfall: Shortfall) -> Bool {
@@ -404,4 +421,44 @@ pub proof fn rounded_shares_agree(
 
   prove (a - 1) * whole * room_b < total * room_a * room_b
   prove total * room_b * room_a < (b + 1) * whole * room_a
+}
+
+// The reach of the chosen sections can be added up seam by seam, since none is chosen twice.
+pub proof fn reach_by_seam(seams: [Seam], chosen: [(Size, Level)], level: Level, needed: Int) {
+  require chosen.all_distinct(each => each)
+  claim chosen_reach(seams, chosen, level, needed)
+    == range_list(0, seams.size).sum(at => reach_if_chosen(seams, chosen, at, level, needed))
+
+  if chosen.last() is some(last) {
+    spec others = chosen[..chosen.size - 1]
+    reach_by_seam(seams, others, level, needed)
+    if last.0 < seams.size {
+      sum_differs_at(
+        range_list(0, seams.size),
+        last.0,
+        at => reach_if_chosen(seams, chosen, at, level, needed),
+        at => reach_if_chosen(seams, others, at, level, needed),
+      )
+    } else {
+      sum_same(
+        range_list(0, seams.size),
+        at => reach_if_chosen(seams, chosen, at, level, needed),
+        at => reach_if_chosen(seams, others, at, level, needed),
+      )
+    }
+  }
+}
+
+pub spec fn reach_if_chosen(
+  seams: [Seam],
+  chosen: [(Size, Level)],
+  at: Int,
+  level: Level,
+  needed: Int,
+) -> Int {
+  if any each in chosen { each.0 == at and each.1 == level } {
+    reach_at(seams, at, level, needed)
+  } else {
+    0
+  }
 }

@@ -4,6 +4,10 @@
 // others. That makes this a form of set cover, whose worst cases take exponential time, so the
 // caller limits the steps.
 
+part proofs/search
+
+import ./rules { is_rising }
+
 // Something that fills up to `room` of one gap.
 pub data Candidate {
   // A position in the puzzle's `gaps`.
@@ -16,7 +20,6 @@ pub data Candidate {
 
 pub data Puzzle {
   gaps: List<Size>,
-  // Each gap's candidates must have enough room between them.
   candidates: List<Candidate>,
   // An overhead is paid once, if any chosen candidate needs it.
   overhead_prices: List<Size>,
@@ -29,13 +32,45 @@ pub data Solution {
   is_cheapest: Bool,
 }
 
+pub spec fn room_for(candidates: [Candidate], gap: Int) -> Int {
+  candidates.sum(candidate => if candidate.gap == gap { candidate.room } else { 0 })
+}
+
+pub spec fn room_at(candidates: [Candidate], at: Int, gap: Int) -> Int {
+  candidate = candidates.get(at) else return 0
+  if candidate.gap == gap { candidate.room } else { 0 }
+}
+
+pub spec fn room_chosen(candidates: [Candidate], chosen: [Size], gap: Int) -> Int {
+  chosen.sum(at => room_at(candidates, at, gap))
+}
+
+pub spec fn is_solvable(puzzle: Puzzle) -> Bool {
+  every at, gap in puzzle.gaps { gap <= room_for(puzzle.candidates, at) }
+}
+
+// The chosen candidates fill every gap, and none is counted twice.
+pub spec fn is_solution(puzzle: Puzzle, chosen: [Size]) -> Bool {
+  (every at in chosen { at < puzzle.candidates.size })
+    and chosen.all_distinct(at => at)
+    and every at, gap in puzzle.gaps { gap <= room_chosen(puzzle.candidates, chosen, at) }
+}
+
 // Returns a solution however few steps it's given.
 pub fn solve(puzzle: Puzzle, step_limit: Size) -> Solution {
+  proved require is_solvable(puzzle)
+  claim is_solution(puzzle, result.chosen)
+
   var search = Search.new(puzzle)
   var best = List<Size>(), best_price: Int? = none, next = 0
   loop {
+    invariant search.is_of(puzzle)
+    invariant 0 <= next <= search.candidates.size and every at in search.chosen { at < next }
+    invariant if best_price is none { search.can_finish(next) } else { is_solution(puzzle, best) }
+
     if search.missing.all(amount => amount <= 0) {
       if best_price is not some(price) or search.price < price {
+        proof filled_is_solution(search, puzzle)
         best = search.chosen.map(at => search.order[at])
         best_price = search.price
       }
@@ -48,11 +83,14 @@ pub fn solve(puzzle: Puzzle, step_limit: Size) -> Solution {
       }
 
       if is_promising {
+        proof useful_choice_can_finish(search, next, at)
         search.choose(at)
         next = at + 1
         continue
       }
     }
+
+    prove best_price is not none
 
     // Go back to the latest choice, and try doing without it.
     undone = search.undo() else return Solution { chosen: best, is_cheapest: true }
@@ -77,6 +115,9 @@ type Search {
 }
 
 fn Search.new(puzzle: Puzzle) -> Search {
+  proved require is_solvable(puzzle)
+  claim result.is_of(puzzle) and result.chosen.is_empty() and result.can_finish(0)
+
   // The widest gap goes first, since it tends to decide which overheads are paid. Within a gap, the
   // best value goes first, so that an early solution rules out many others.
   var order: List<Size> = List.filled_by(puzzle.candidates.size, at => at)
@@ -88,6 +129,7 @@ fn Search.new(puzzle: Puzzle) -> Search {
     (-gap, candidate.gap, F64(price_alone) / F64(min(candidate.room, gap)))
   })
 
+  proof reordering_keeps_room(puzzle.candidates, order)
   Search {
     candidates: order.map(at => puzzle.candidates[at]),
     order,
@@ -99,6 +141,12 @@ fn Search.new(puzzle: Puzzle) -> Search {
 
 // Returns the first candidate, starting at `from`, whose gap isn't filled yet.
 fn Search.find_useful(self, from: Int) -> Size? {
+  proved require 0 <= from <= @candidates.size
+  claim if result is some(at) { from <= at < @candidates.size }
+  claim every gap, amount in @missing {
+    amount <= 0 or room_for(@candidates[from..result else @candidates.size], gap) == 0
+  }
+
   for at in from..@candidates.size {
     if @missing[@candidates[at].gap] > 0 { return at }
   }

@@ -1,0 +1,57 @@
+// Why the search always finds a solution.
+
+part of search
+
+// The search has the puzzle's candidates, and knows what its choices leave of each gap.
+spec fn Search.is_of(self, puzzle: Puzzle) -> Bool {
+  is_reordering(@candidates, puzzle.candidates, @order)
+    and is_rising(@chosen)
+    and (every at in @chosen { at < @candidates.size })
+    and @missing.size == puzzle.gaps.size
+    and every gap, amount in @missing {
+      amount == puzzle.gaps[gap] - room_chosen(@candidates, @chosen, gap)
+    }
+}
+
+spec fn is_reordering(sorted: [Candidate], original: [Candidate], order: [Size]) -> Bool {
+  order.size == original.size
+    and sorted.size == original.size
+    and order.all_distinct(at => at)
+    and every i, at in order { at < original.size and sorted[i] == original[at] }
+}
+
+// The candidates at `from` or later have room for all that's missing.
+spec fn Search.can_finish(self, from: Int) -> Bool {
+  0 <= from <= @candidates.size
+    and every gap, amount in @missing { amount <= room_for(@candidates[from..], gap) }
+}
+
+proof fn reordering_keeps_room(candidates: [Candidate], order: [Size]) {
+  require is_permutation(order.map(at => Int(at)), range_list(0, candidates.size))
+  require every at in order { at < candidates.size }
+  claim every gap: Int {
+    room_for(order.map(at => candidates[at]), gap) == room_for(candidates, gap)
+  } by {
+    spec positions = order.map(at => Int(at))
+    spec all = range_list(0, candidates.size)
+    permutation_sum(positions, all, at => room_at(candidates, at, gap))
+    prove room_for(order.map(at => candidates[at]), gap)
+      == positions.sum(at => room_at(candidates, at, gap))
+    prove room_for(candidates, gap) == all.sum(at => room_at(candidates, at, gap))
+  }
+}
+
+proof fn filled_is_solution(search: Search, puzzle: Puzzle) {
+  require search.is_of(puzzle), every amount in search.missing { amount <= 0 }
+  claim is_solution(puzzle, search.chosen.map(at => search.order[at]))
+}
+
+proof fn useful_choice_can_finish(search: Search, from: Int, at: Int) {
+  require 0 <= from <= at < search.candidates.size
+  claim every gap: Int {
+    room_for(search.candidates[from..], gap)
+      == room_for(search.candidates[from..at], gap)
+        + room_at(search.candidates, at, gap)
+        + room_for(search.candidates[at + 1..], gap)
+  }
+}
