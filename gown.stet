@@ -42,6 +42,7 @@ export fn advise(
   workroom: Workroom,
   search_steps: Size = default_search_steps,
 ) -> Advice fails BadGown {
+  claim terminates
   claim succeeds == rules.is_well_described(gown)
 
   // Each size is ranked if it can be made to fit, and refused if it can't.

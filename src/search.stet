@@ -64,6 +64,12 @@ pub fn solve(puzzle: Puzzle, step_limit: Size) -> Solution {
   var search = Search.new(puzzle)
   var best = List<Size>(), best_price: Int? = none, next = 0
   loop {
+    // Once there's a solution, each pass either spends a step or takes back a choice.
+    decreases (
+      if best_price is none { 1 + search.candidates.size - next } else { 0 },
+      max(step_limit - search.steps, 0),
+      search.chosen.size,
+    )
     invariant search.is_of(puzzle)
     invariant 0 <= next <= search.candidates.size and every at in search.chosen { at < next }
     invariant if best_price is none { search.can_finish(next) } else { is_solution(puzzle, best) }
@@ -185,9 +191,16 @@ fn Search.undo(edit self) -> Size? {
 // Each unpaid overhead is split among the candidates that need it in the first gap that has any.
 // No choice is then charged more than it would really cost, and the gaps can be priced separately.
 fn Search.least_price(edit self, from: Size) -> Int? {
+  proved require from < @candidates.size and @candidates[from].gap < @missing.size
+  claim @steps >= old @steps
+  claim if @missing[@candidates[from].gap] > 0 { @steps > old @steps }
+
   var least = @price, gaps_priced = 0
   var is_charged = @users.map(count => count > 0)
-  for group in @candidates[from..].chunks_by(candidate => candidate.gap) {
+  for done, group in @candidates[from..].chunks_by(candidate => candidate.gap) {
+    invariant @steps >= old @steps
+    invariant if done > 0 and @missing[@candidates[from].gap] > 0 { @steps > old @steps }
+
     missing = @missing[group[0].gap]
     if missing <= 0 { continue }
 
