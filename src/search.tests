@@ -47,6 +47,19 @@ fn random_puzzle(seed: u64) -> Puzzle {
   Puzzle { gaps, candidates, overhead_prices }
 }
 
+// Makes the rooms wide, and the candidates so dear that a few cents are a tiny part of any price.
+fn magnified(puzzle: Puzzle) -> Puzzle {
+  Puzzle {
+    gaps: puzzle.gaps.map(gap => Size(gap * 20)),
+    candidates: puzzle.candidates.map(each => Candidate {
+      ..each,
+      room: each.room * 20,
+      price: each.price + 1_000_000_000_000,
+    }),
+    overhead_prices: puzzle.overhead_prices,
+  }
+}
+
 test "an overhead that's too dear for either gap is worth paying for both" {
   puzzle = Puzzle {
     gaps: [5, 5],
@@ -63,6 +76,19 @@ test "no subset is cheaper than the solution" (seed: u64) {
   solution = solve(puzzle, 1_000_000)
   expect solution.is_cheapest
   expect price_of(puzzle, solution.chosen) == cheapest_of_every_subset(puzzle)
+}
+
+test "a cent is saved however large the numbers are" (seed: u64) {
+  puzzle = magnified(random_puzzle(seed))
+  solution = solve(puzzle, 1_000_000_000)
+  expect solution.is_cheapest
+  expect price_of(puzzle, solution.chosen) == cheapest_of_every_subset(puzzle)
+}
+
+test "a wide gap uses up more steps, since it takes longer to price" {
+  narrow = Puzzle { gaps: [2], candidates: List.filled(4, option(0, 1, 5)), overhead_prices: [] }
+  expect solve(narrow, 30).is_cheapest
+  expect not solve(magnified(narrow), 30).is_cheapest
 }
 
 test "a search that's cut short still fills every gap, and says so" (seed: u64, step_limit: u8) {

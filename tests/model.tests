@@ -16,26 +16,44 @@ data Order { bride: Measurements, gown: Gown, workroom: Workroom }
 // A section, with all that the model needs to know about it.
 data Spot { at: Size, seam: Seam, level: Level, section: Section }
 
-// The numbers are small, so that ties, exact fits and sizes that miss by 1 mm are all common.
-fn random_order(seed: u64) -> Order {
+// The limits of a random order's numbers. At the small scale, ties, exact fits and sizes that miss
+// by 1 mm are all common. The lifelike one has the amounts and the many seams of a real gown, and
+// the dear one has any minutes and rates at all.
+table Scale | seams: Int | pieces: Int | girth: Int | fabric: Int | minutes: Int | rate: Int {
+  small     | 3          | 4           | 12         | 8           | 9            | 500
+  lifelike  | 7          | 9           | 120        | 80          | 180          | 12_000
+  dear      | 3          | 4           | 300        | 200         | 65_536       | 1 << 32
+}
+
+fn random_order(seed: u64, scale: Scale) -> Order {
   var rng = random.new(seed), gown = Gown { chart: [], seams: [], lace: [] }
   for at in 0..4 {
-    gown.chart.push(ChartSize { name: "{at}", fits: random_body(edit rng) })
+    gown.chart.push(ChartSize { name: "{at}", fits: random_body(edit rng, scale) })
   }
 
-  for at in 0..1 + rng.below(3) {
-    gown.seams.push(Seam {
+  seam_count = 1 + rng.below(scale.seams)
+  for at in 0..seam_count {
+    var seam = Seam {
       name: "seam {at}",
       is_pair: rng.below(2) == 0,
-      open_minutes: u16(rng.below(9)),
-      close_minutes: u16(rng.below(9)),
-      bust: random_section(edit rng),
-      waist: random_section(edit rng),
-      hip: random_section(edit rng),
-    })
+      open_minutes: u16(rng.below(scale.minutes)),
+      close_minutes: u16(rng.below(scale.minutes)),
+      bust: random_section(edit rng, scale),
+      waist: random_section(edit rng, scale),
+      hip: random_section(edit rng, scale),
+    }
+
+    // The model tries every set of sections, so among many seams most cross only one level.
+    if seam_count > 3 and at > 0 {
+      if at % 3 != 0 { seam.bust = none }
+      if at % 3 != 1 { seam.waist = none }
+      if at % 3 != 2 { seam.hip = none }
+    }
+
+    gown.seams.push(seam)
   }
 
-  for at in 0..rng.below(4) {
+  for at in 0..rng.below(scale.pieces) {
     var covers = List<Place>()
     for _ in 0..rng.below(5) {
       covers.push(Place {
@@ -47,30 +65,38 @@ fn random_order(seed: u64) -> Order {
     gown.lace.push(Lace {
       name: "lace {at}",
       covers,
-      lift_minutes: u16(rng.below(9)),
-      replace_minutes: u16(rng.below(9)),
+      lift_minutes: u16(rng.below(scale.minutes)),
+      replace_minutes: u16(rng.below(scale.minutes)),
     })
   }
 
   workroom = Workroom {
-    sewing_rate: u32(rng.below(500)),
-    lace_rate: u32(rng.below(500)),
-    fitting_rate: u32(rng.below(500)),
-    fitting_minutes: u16(rng.below(9)),
-    baste_over_mm: u16(rng.below(9)),
+    sewing_rate: u32(rng.below(scale.rate)),
+    lace_rate: u32(rng.below(scale.rate)),
+    fitting_rate: u32(rng.below(scale.rate)),
+    fitting_minutes: u16(rng.below(scale.minutes)),
+    baste_over_mm: u16(rng.below(scale.fabric + 1)),
   }
 
-  Order { bride: random_body(edit rng), gown, workroom }
+  Order { bride: random_body(edit rng, scale), gown, workroom }
 }
 
-fn random_body(edit rng: random.Rng) -> Measurements {
-  body(u16(900 + rng.below(12)), u16(700 + rng.below(12)), u16(1000 + rng.below(12)))
+fn random_body(edit rng: random.Rng, scale: Scale) -> Measurements {
+  body(
+    u16(900 + rng.below(scale.girth)),
+    u16(700 + rng.below(scale.girth)),
+    u16(1000 + rng.below(scale.girth)),
+  )
 }
 
-fn random_section(edit rng: random.Rng) -> Section? {
+fn random_section(edit rng: random.Rng, scale: Scale) -> Section? {
   if rng.below(8) == 0 { return none }
-  take_in_limit_mm: u16? = if rng.below(4) == 0 { none } else { u16(rng.below(8)) }
-  Section { spare_mm: u16(rng.below(8)), take_in_limit_mm, alter_minutes: u16(rng.below(9)) }
+  take_in_limit_mm: u16? = if rng.below(4) == 0 { none } else { u16(rng.below(scale.fabric)) }
+  Section {
+    spare_mm: u16(rng.below(scale.fabric)),
+    take_in_limit_mm,
+    alter_minutes: u16(rng.below(scale.minutes)),
+  }
 }
 
 fn Order.needed(self, size: ChartSize, level: Level) -> Int {
@@ -184,7 +210,7 @@ fn Order.sew(self, quote: Quote) {
 }
 
 test "each size is refused, or quoted at the lowest possible price" (seed: u64) {
-  order = random_order(seed)
+  order = random_order(seed, each(Scale.all))
   advice = advise(order.bride, order.gown, order.workroom)
   for size in order.gown.chart {
     quote = advice.ranked.first_where(each => each.size == size)
@@ -197,16 +223,27 @@ test "each size is refused, or quoted at the lowest possible price" (seed: u64) 
 }
 
 test "a quote can be sewn as written, however short the search" (seed: u64, search_steps: u8) {
-  order = random_order(seed)
+  order = random_order(seed, each(Scale.all))
   for quote in advise(order.bride, order.gown, order.workroom, search_steps).ranked {
     order.sew(quote)
   }
 }
 
+test "a quote that says it's the cheapest is, however short the search" (
+  seed: u64,
+  search_steps: u8,
+) {
+  order = random_order(seed, each(Scale.all))
+  for quote in advise(order.bride, order.gown, order.workroom, search_steps).ranked {
+    if quote.is_cheapest { expect quote.price_cents == order.lowest_price(quote.size) }
+  }
+}
+
 test "the random orders have both refusals and quotes with lace" {
+  scale = each(Scale.all)
   var refused = 0, with_lace = 0
   for seed in 0..100 {
-    order = random_order(u64(seed))
+    order = random_order(u64(seed), scale)
     advice = advise(order.bride, order.gown, order.workroom)
     refused += advice.refused.size
     with_lace += advice.ranked.count(quote => quote.tasks.any(task => task.work is :lift_lace(_)))
