@@ -1,5 +1,6 @@
 import /gown { Advice, advise }
 import /src/design { BadGown, Gown }
+import /src/seams { Seam }
 import ./samples { body, lace_over, one_size, seam, workroom }
 
 fn try_on(gown: Gown) -> Advice { advise(body(900, 700, 1000), gown, workroom) }
@@ -16,6 +17,11 @@ test "a seam can't be listed twice" {
     seam("front", 5),
     seam("back", 9),
   ])) fails :repeated_seam("back")
+}
+
+test "the name that's reported is the one that's repeated" {
+  seams: List<Seam> = [seam("front", 5), seam("back", 5), seam("back", 5), seam("side", 5)]
+  expect try_on(one_size(seams)) fails :repeated_seam("back")
 }
 
 test "a piece of lace can't be listed twice" {

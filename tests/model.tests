@@ -169,6 +169,33 @@ fn Order.lowest_price(self, size: ChartSize) -> Int? {
   subsets.filter(spots => @can_fit(size, spots)).map(spots => @price(size, spots)).min()
 }
 
+// What a ticket should say, since the sewer reads the words and not the numbers behind them.
+fn Order.wording(self, size: ChartSize, work: Work) -> Text {
+  seams = @gown.seams.map(seam => "the {seam.name} seam{if seam.is_pair { "s" } else { "" }}")
+  match work {
+    :fitting(:pinning) => "Fitting: pin the changes"
+    :fitting(:basted) => "Fitting: try the basted seams"
+    :fitting(:final) => "Fitting: try the finished gown"
+    :lift_lace(at) => "Lift the {@gown.lace[at].name} lace"
+    :replace_lace(at) => "Replace the {@gown.lace[at].name} lace"
+    :open_seam(at) => "Open {seams[at]}"
+    :close_seam(at) => "Close {seams[at]}"
+    :alter(alteration) => {
+      (verb, sign) = if @needed(size, alteration.level) < 0 {
+        ("Take in", -1)
+      } else {
+        ("Let out", 1)
+      }
+
+      start = "{verb} {seams[alteration.seam]} at the {alteration.level.name}"
+      match alteration.change {
+        :single(mm) => "{start}: {sign * mm} mm"
+        :pair(left_mm, right_mm) => "{start}: {sign * left_mm} mm left, {sign * right_mm} mm right"
+      }
+    }
+  }
+}
+
 // Does the quote's tasks one by one, as the workroom would, and expects each to be possible.
 fn Order.sew(self, quote: Quote) {
   var lifted = Set<Size>(), open = Set<Size>(), altered = List<Spot>(), added = [0; 3]
@@ -226,6 +253,15 @@ test "a quote can be sewn as written, however short the search" (seed: u64, sear
   order = random_order(seed, each(Scale.all))
   for quote in advise(order.bride, order.gown, order.workroom, search_steps).ranked {
     order.sew(quote)
+  }
+}
+
+test "each task's words say what it does" (seed: u64) {
+  order = random_order(seed, each(Scale.all))
+  for quote in advise(order.bride, order.gown, order.workroom).ranked {
+    for task in quote.tasks {
+      expect task.description == order.wording(quote.size, task.work)
+    }
   }
 }
 

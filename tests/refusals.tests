@@ -24,6 +24,13 @@ test "a refusal gives every level that rules the size out" {
   ]
 }
 
+test "a refusal by one millimeter says which way the gown would have to go" {
+  expect shortfalls(body(901, 699, 1000), []).map(shortfall => "{shortfall}") == [
+    "the bust would have to be let out by 1 mm, and the seams allow 0 mm",
+    "the waist would have to be taken in by 1 mm, and the seams allow 0 mm",
+  ]
+}
+
 test "spare fabric at one level is no help at another" {
   dart = Seam { ..seam("dart", 50), hip: none }
   expect shortfalls(body(900, 700, 1001), [dart])
