@@ -1,0 +1,102 @@
+// Lemmas about the terms in rules.stet.
+
+part of rules
+
+// The three lemmas below are about work that has its alterations in the middle.
+
+pub proof fn alterations_of_middle(before: [Work], alterations: [Alteration], after: [Work]) {
+  require every each in before { each is not :alter(_) },
+    every each in after { each is not :alter(_) }
+  claim alterations_of(before + alterations.map(alteration => Work.alter(alteration)) + after)
+    == alterations
+}
+
+pub proof fn counts_of_middle(before: [Work], alterations: [Alteration], after: [Work], at: Int) {
+  require every each in before { stage(each) < 4 }, every each in after { stage(each) > 4 }
+
+  spec altering = alterations.map(alteration => Work.alter(alteration))
+  spec work = before + altering + after
+  claim lifts(work, at) == lifts(before, at) and openings(work, at) == openings(before, at)
+  claim closings(work, at) == closings(after, at)
+    and replacements(work, at) == replacements(after, at)
+}
+
+pub proof fn fittings_of_middle(before: [Work], alterations: [Alteration], after: [Work]) {
+  require every each in before { stage(each) < 4 }, every each in after { stage(each) > 4 }
+
+  spec work = before + alterations.map(alteration => Work.alter(alteration)) + after
+  claim fittings(work, :pinning) == fittings(before, :pinning)
+  claim fittings(work, :basted) == fittings(after, :basted)
+  claim fittings(work, :final) == fittings(after, :final)
+}
+
+// What's paid for a piece of lace follows from how many tasks it has.
+pub proof fn paid_for_each_task(gown: Gown, workroom: Workroom, tasks: [Task], at: Int) {
+  require 0 <= at < gown.lace.size, every task in tasks { is_priced_right(gown, workroom, task) }
+
+  spec piece = gown.lace[at]
+  claim paid_for_lace(tasks, at)
+    == lifts(work_of(tasks), at) * cents_for(piece.lift_minutes, workroom.lace_rate)
+      + replacements(work_of(tasks), at) * cents_for(piece.replace_minutes, workroom.lace_rate)
+
+  if tasks.size > 0 {
+    paid_for_each_task(gown, workroom, tasks[..tasks.size - 1], at)
+  }
+}
+
+// Two shares that are rounded from the same fraction of their rooms are in proportion.
+pub proof fn rounded_shares_agree(
+  a: Int,
+  room_a: Int,
+  b: Int,
+  room_b: Int,
+  total: Int,
+  whole: Int,
+) {
+  require room_a > 0, room_b > 0, whole > 0
+  require is_rounded_from(a, total * room_a, whole), is_rounded_from(b, total * room_b, whole)
+  claim (a - 1) * room_b < (b + 1) * room_a
+
+  prove (a - 1) * whole * room_b < total * room_a * room_b
+  prove total * room_b * room_a < (b + 1) * whole * room_a
+}
+
+// The reach of the chosen sections can be added up seam by seam, since none is chosen twice.
+pub proof fn reach_by_seam(seams: [Seam], chosen: [(Size, Level)], level: Level, needed: Int) {
+  require chosen.all_distinct(each => each)
+  claim chosen_reach(seams, chosen, level, needed)
+    == range_list(0, seams.size).sum(at => reach_if_chosen(seams, chosen, at, level, needed))
+
+  if chosen.last() is some(last) {
+    spec others = chosen[..chosen.size - 1]
+    reach_by_seam(seams, others, level, needed)
+    if last.0 < seams.size {
+      sum_differs_at(
+        range_list(0, seams.size),
+        last.0,
+        at => reach_if_chosen(seams, chosen, at, level, needed),
+        at => reach_if_chosen(seams, others, at, level, needed),
+      )
+    } else {
+      sum_same(
+        range_list(0, seams.size),
+        at => reach_if_chosen(seams, chosen, at, level, needed),
+        at => reach_if_chosen(seams, others, at, level, needed),
+      )
+    }
+  }
+}
+
+pub spec fn reach_if_chosen(
+  seams: [Seam],
+  chosen: [(Size, Level)],
+  at: Int,
+  level: Level,
+  needed: Int,
+) -> Int {
+  if any each in chosen { each.0 == at and each.1 == level } {
+    reach_at(seams, at, level, needed)
+  } else {
+    0
+  }
+}
