@@ -71,6 +71,7 @@ export fn advise(
     }
   }
 
+  // Ties in price are settled in one way only.
   claim if succeeds {
     every j in 0..result.ranked.size {
       every i in 0..j {

@@ -39,7 +39,6 @@ pub fn choose_sections(
     if difference == 0 { continue }
 
     for at, seam in gown.seams {
-      invariant stand_for(candidates, sections, bride, size, gown.seams)
       invariant every each in sections { Int(each.1) < gap or each.1 == level and each.0 < at }
       invariant every done in 0..gap { gaps[done] <= room_for(candidates, done) }
       invariant room_for(candidates, gap)

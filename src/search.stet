@@ -72,6 +72,8 @@ pub fn solve(puzzle: Puzzle, step_limit: Size) -> Solution {
     )
     invariant search.is_of(puzzle)
     invariant 0 <= next <= search.candidates.size and every at in search.chosen { at < next }
+
+    // Nothing is undone before the first solution, so the search can't end without one.
     invariant if best_price is none { search.can_finish(next) } else { is_solution(puzzle, best) }
 
     if search.missing.all(amount => amount <= 0) {
@@ -89,7 +91,7 @@ pub fn solve(puzzle: Puzzle, step_limit: Size) -> Solution {
       }
 
       if is_promising {
-        proof useful_choice_can_finish(search, next, at)
+        proof room_splits_at(search, next, at)
         search.choose(at)
         next = at + 1
         continue

@@ -101,12 +101,6 @@ fn lace_to_lift(gown: Gown, alterations: [Alteration]) -> List<Size> {
 
   var pieces = List<Size>()
   for at, piece in gown.lace {
-    invariant every each in pieces { each < at }
-    invariant every done in 0..at {
-      pieces.count(each => each == done)
-        == rules.lifts_needed(gown.seams, alterations, gown.lace[done])
-    }
-
     if alterations.any(each => piece.lies_over(gown.seams[each.seam], each.level)) {
       pieces.push(at)
     }

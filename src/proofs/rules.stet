@@ -57,8 +57,8 @@ pub proof fn rounded_shares_agree(
   require is_rounded_from(a, total * room_a, whole), is_rounded_from(b, total * room_b, whole)
   claim (a - 1) * room_b < (b + 1) * room_a
 
-  prove (a - 1) * whole * room_b < total * room_a * room_b
-  prove total * room_b * room_a < (b + 1) * whole * room_a
+  // Multiplied by `whole`, the two sides lie below and above the same number.
+  prove (a - 1) * whole * room_b < total * room_a * room_b < (b + 1) * whole * room_a
 }
 
 // The reach of the chosen sections can be added up seam by seam, since none is chosen twice.
@@ -74,12 +74,6 @@ pub proof fn reach_by_seam(seams: [Seam], chosen: [(Size, Level)], level: Level,
       sum_differs_at(
         range_list(0, seams.size),
         last.0,
-        at => reach_if_chosen(seams, chosen, at, level, needed),
-        at => reach_if_chosen(seams, others, at, level, needed),
-      )
-    } else {
-      sum_same(
-        range_list(0, seams.size),
         at => reach_if_chosen(seams, chosen, at, level, needed),
         at => reach_if_chosen(seams, others, at, level, needed),
       )

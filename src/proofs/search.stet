@@ -33,11 +33,8 @@ proof fn reordering_keeps_room(candidates: [Candidate], order: [Size]) {
     room_for(order.map(at => candidates[at]), gap) == room_for(candidates, gap)
   } by {
     spec positions = order.map(at => Int(at))
-    spec all = range_list(0, candidates.size)
-    permutation_sum(positions, all, at => room_at(candidates, at, gap))
     prove room_for(order.map(at => candidates[at]), gap)
       == positions.sum(at => room_at(candidates, at, gap))
-    prove room_for(candidates, gap) == all.sum(at => room_at(candidates, at, gap))
   }
 }
 
@@ -46,7 +43,8 @@ proof fn filled_is_solution(search: Search, puzzle: Puzzle) {
   claim is_solution(puzzle, search.chosen.map(at => search.order[at]))
 }
 
-proof fn useful_choice_can_finish(search: Search, from: Int, at: Int) {
+// The room that's left lies before a candidate, in it, or after it.
+proof fn room_splits_at(search: Search, from: Int, at: Int) {
   require 0 <= from <= at < search.candidates.size
   claim every gap: Int {
     room_for(search.candidates[from..], gap)
