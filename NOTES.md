@@ -16,6 +16,8 @@ SPEC.md is a short brief. These are the choices that its owner may want to chang
 5. The tasks can be done in the order given: lace comes off before a seam is opened, and goes back after it's closed.
 6. A quote's price is the sum of its tasks, and no size is ranked ahead of a cheaper one.
 7. The gown stays symmetrical: a left seam and its right twin change by the same amount, to within 1 mm.
+8. Every alteration moves the gown at least 1 mm toward the bride's measurement, so none is for nothing or undoes another.
+9. A task takes the minutes that the gown or the workroom gives for it, and is charged at the rate for its kind of work.
 
 ## Other rules
 - Every quote ends with a final fitting. Any alteration adds a pinning fitting, and a difference above the workroom's `baste_over_mm` at any level adds a basted one.

@@ -75,17 +75,29 @@ fn main() -> Result<(), Box<dyn std::error::Error>> {
 - Seams are chosen for the lowest price, counting the lace over them. The last argument limits that search, to about a tenth of a second for each size. A gown with 16 seams and 30 pieces of lace took 25 ms for a whole chart of 20 sizes. With 24 seams, the limit was reached for a few distant sizes. Such a quote still fits and has its true price, but its `is_cheapest` is false, and it may rank lower than it deserves.
 
 ## What's proved
-These hold for every answer that `advise` gives. The claims are in gown.stet, and their terms in src/rules.stet.
+These hold for every answer that `advise` gives, however few steps the search has. The claims are in gown.stet, and their terms in src/rules.stet.
 
-- No seam is let out beyond its spare fabric or taken in past its limit, and the two seams of a pair change by amounts within 1 mm of each other.
-- At the bust, the waist and the hip, the changes add up exactly to the difference between the bride and the size.
-- Each size is listed once. It's refused if all of the seams together can't make up a difference, and ranked otherwise.
-- A piece of lace has one task to lift it and one to replace it if any alteration lies beneath it, and otherwise none. In the same way, a seam is opened and closed once if it's altered.
-- Tasks come in this order: pinning, lifting lace, opening seams, altering, the basted fitting, closing seams, replacing lace, the final fitting.
-- A quote's price is the sum of its tasks' prices, and no quote is ranked ahead of a cheaper one.
+**The sizes**
+- Each size is listed once. It's refused if all of the seams together can't make up a difference, and ranked otherwise. A refusal gives each level that can't be reached, with the millimeters needed and available.
+- No quote is ranked ahead of a cheaper one. At the same price, the size with fewer millimeters to change comes first, then the one that's let out less, and then the earlier in the chart.
 - A gown is rejected as a `BadGown` just when its chart is empty, it repeats a name, or its lace covers a seam that it doesn't have.
 
-## What's only tested or checked
-The search isn't proved. That the seams it picks have enough room is checked on every call. That they're the cheapest is tested on small random gowns, against a model that tries every set.
+**The alterations**
+- No seam is let out beyond its spare fabric or taken in past its limit. The two seams of a pair change by the same amount, except that the left one takes an odd millimeter.
+- At the bust, the waist and the hip, the changes add up exactly to the difference between the bride and the size. The search always picks seams with enough room for that.
+- Every alteration moves at least 1 mm, toward the bride's measurement. So no seam is let out at a level where another is taken in.
+- The seams that are altered at a level share its difference in proportion to how far each can move, give or take less than 1 mm for each seam or pair.
 
-Also only tested are each task's minutes, price and wording, which fittings are needed, the order of overlapping lace, how evenly seams share a change, the order of sizes at the same price, the figures in a refusal, and the Rust caller. It isn't proved that a call never panics. If one did, Rust would get an error and no advice.
+**The tasks**
+- Each task has the minutes that the gown or the workroom gives for it. Its price is those minutes at the sewing, lace or fitting rate, to the nearest cent, and a quote's price is the sum of its tasks' prices.
+- A piece of lace is lifted once and replaced once if any alteration lies beneath it, and the bride pays for just that. Any other piece has no task and costs nothing. In the same way, a seam is opened and closed once if it's altered.
+- There's one final fitting, one pinning if anything is altered, and one basted fitting if a difference is above `baste_over_mm`.
+- Tasks come in this order: pinning, lifting lace, opening seams, altering, the basted fitting, closing seams, replacing lace, the final fitting. Lace is lifted in the order that it's listed, and replaced in reverse.
+
+It's also proved that no call runs forever.
+
+## What's only tested or checked
+- **That the chosen seams are the cheapest,** when `is_cheapest` says so. That's tested against a model that tries every set, on random gowns of up to seven seams and eight pieces of lace, with small, lifelike and very large prices. The ranking is proved of the prices that are quoted, so that the first size is the cheapest possible rests on this test too.
+- **The words** of a task, a refusal or a `BadGown`, and which mistake a `BadGown` names.
+- **How long a call takes,** and the Rust caller. The timings above were measured by hand.
+- **That a call never panics.** Some indexes and sums are still checked at run time, and tests with the largest number in every field trip none of them. If one failed, Rust would get an error and no advice.
