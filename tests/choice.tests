@@ -1,8 +1,9 @@
 import /gown { advise }
 import /src/design { Gown }
+import /src/labor { Workroom }
 import /src/seams { Seam }
 import /src/sizes { Measurements }
-import ./samples { alterations_in, body, lace_over, one_size, seam, workroom }
+import ./samples { alterations_in, body, lace_over, one_size, seam, ticket, workroom }
 
 fn sections_altered(bride: Measurements, gown: Gown) -> List<Text> {
   quote = advise(bride, gown, workroom).ranked[0]
@@ -36,4 +37,25 @@ test "a quote says when the search was cut short" {
   quote = advise(body(900, 720, 1000), gown, workroom, search_steps: 0).ranked[0]
   expect not quote.is_cheapest
   expect alterations_in(quote).sum(each => each.change.total_mm()) == 20
+}
+
+test "a search that's cut short doesn't charge for a seam that the others can do without" {
+  gown = one_size([seam("front", 10), Seam { ..seam("zipper", 30), close_minutes: 90 }])
+  quote = advise(body(900, 725, 1000), gown, workroom, search_steps: 0).ranked[0]
+  expect ticket(quote).filter(line => not line.starts_with("Fitting")) == [
+    "Open the zipper seam = 500",
+    "Let out the zipper seam at the waist: 25 mm = 2000",
+    "Close the zipper seam = 9000",
+  ]
+}
+
+test "lace isn't lifted for a seam that the others can do without, even if the work is free" {
+  gown = one_size([seam("front", 10), seam("back", 30)], [lace_over("sash", [("front", :waist)])])
+  free = Workroom { ..workroom, sewing_rate: 0, lace_rate: 0 }
+  quote = advise(body(900, 725, 1000), gown, free).ranked[0]
+  expect ticket(quote).filter(line => not line.starts_with("Fitting")) == [
+    "Open the back seam = 0",
+    "Let out the back seam at the waist: 25 mm = 0",
+    "Close the back seam = 0",
+  ]
 }

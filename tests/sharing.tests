@@ -1,5 +1,6 @@
 import /gown { advise }
 import /src/alterations { Change }
+import /src/labor { Workroom }
 import /src/seams { Seam, Section }
 import ./samples { alterations_in, body, one_size, seam, workroom }
 
@@ -36,6 +37,14 @@ test "rounding doesn't pile up on the last seam" {
   // The exact shares are 9.5, 9.5, 9.5 and 28.5.
   expect waist_changes(757, [seam("a", 10), seam("b", 10), seam("c", 10), seam("d", 30)])
     == [:single(mm: 9), :single(mm: 10), :single(mm: 9), :single(mm: 29)]
+}
+
+test "a seam that isn't altered doesn't count toward the shares" {
+  gown = one_size([seam("dart", 1), seam("a", 10), seam("b", 40), seam("c", 10)])
+  quote = advise(body(900, 756, 1000), gown, Workroom { ..workroom, sewing_rate: 0 }).ranked[0]
+
+  // The exact shares are 9.3, 37.3 and 9.3.
+  expect alterations_in(quote).map(each => each.change.total_mm()) == [9, 37, 10]
 }
 
 test "no millimeter is lost to rounding" {
