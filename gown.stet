@@ -112,6 +112,7 @@ spec fn is_sound(bride: Measurements, gown: Gown, workroom: Workroom, quote: Quo
   rules.stays_within_fabric(gown.seams, alterations)
     and rules.makes_it_fit(bride, quote.size, alterations)
     and rules.wastes_no_work(bride, quote.size, alterations)
+    and rules.needs_every_alteration(bride, quote.size, gown.seams, alterations)
     and rules.shares_in_proportion(bride, quote.size, gown.seams, alterations)
     and rules.charges_lace_once(gown, alterations, work)
     and rules.opens_seams_once(gown, alterations, work)

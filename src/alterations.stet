@@ -34,6 +34,7 @@ pub fn fit(
   claim rules.stays_within_fabric(seams, result)
   claim rules.makes_it_fit(bride, size, result)
   claim rules.wastes_no_work(bride, size, result)
+  claim rules.needs_every_alteration(bride, size, seams, result)
   claim rules.shares_in_proportion(bride, size, seams, result)
 
   bust = share_out(seams, chosen, :bust, size.difference(bride, :bust))
@@ -54,10 +55,8 @@ fn share_out(
   claim rules.stays_within_fabric(seams, result)
   claim every alteration in result { alteration.level == level }
   claim every alteration in result { rules.is_toward(alteration.change, difference) }
-  claim every a in result {
-    every b in result { rules.are_in_proportion(seams, a, b, difference) }
-  }
-
+  claim every each in result { rules.is_needed(seams, result, each, difference) }
+  claim every each in result { rules.is_in_proportion(seams, result, each, difference) }
   claim every other: Level {
     rules.added_mm(result, other) == if other == level { difference } else { 0 }
   }
@@ -82,19 +81,6 @@ fn share_out(
     if share == 0 { continue }
     change = divide(seams[at], if difference > 0 { share } else { -share })
     alterations.push(Alteration { seam: at, level, change })
-  }
-
-  prove every a in alterations {
-    every b in alterations { rules.are_in_proportion(seams, a, b, difference) }
-  } by {
-    rules.rounded_shares_agree(
-      shares[a.seam],
-      rooms[a.seam],
-      shares[b.seam],
-      rooms[b.seam],
-      difference.abs(),
-      rooms.sum(),
-    )
   }
 
   alterations

@@ -117,11 +117,53 @@ pub spec fn moved_mm(change: Change) -> Int {
   }
 }
 
-// The two would use the same fraction of their reach, if each moved by less than 1 mm more or less.
-pub spec fn are_in_proportion(seams: [Seam], a: Alteration, b: Alteration, needed: Int) -> Bool {
-  reach_a = reach_at(seams, a.seam, a.level, needed)
-  reach_b = reach_at(seams, b.seam, b.level, needed)
-  (moved_mm(a.change) - 1) * reach_b < (moved_mm(b.change) + 1) * reach_a
+// How much of `needed` the seams that are altered at a level could make up between them.
+pub spec fn altered_reach(
+  seams: [Seam],
+  alterations: [Alteration],
+  level: Level,
+  needed: Int,
+) -> Int {
+  alterations.sum(each => {
+    if each.level == level { reach_at(seams, each.seam, level, needed) } else { 0 }
+  })
+}
+
+// The other seams that are altered at its level couldn't make up the difference without this one.
+pub spec fn is_needed(
+  seams: [Seam],
+  alterations: [Alteration],
+  one: Alteration,
+  needed: Int,
+) -> Bool {
+  altered_reach(seams, alterations, one.level, needed)
+      - reach_at(seams, one.seam, one.level, needed)
+    < max(needed, -needed)
+}
+
+pub spec fn needs_every_alteration(
+  bride: Measurements,
+  size: ChartSize,
+  seams: [Seam],
+  alterations: [Alteration],
+) -> Bool {
+  every each in alterations {
+    is_needed(seams, alterations, each, needed_mm(bride, size, each.level))
+  }
+}
+
+// The seam's part of the difference is its part of the altered seams' reach, rounded up or down.
+pub spec fn is_in_proportion(
+  seams: [Seam],
+  alterations: [Alteration],
+  one: Alteration,
+  needed: Int,
+) -> Bool {
+  is_rounded_from(
+    moved_mm(one.change),
+    max(needed, -needed) * reach_at(seams, one.seam, one.level, needed),
+    altered_reach(seams, alterations, one.level, needed),
+  )
 }
 
 pub spec fn shares_in_proportion(
@@ -130,12 +172,8 @@ pub spec fn shares_in_proportion(
   seams: [Seam],
   alterations: [Alteration],
 ) -> Bool {
-  every a in alterations {
-    every b in alterations {
-      if a.level == b.level {
-        are_in_proportion(seams, a, b, needed_mm(bride, size, a.level))
-      }
-    }
+  every each in alterations {
+    is_in_proportion(seams, alterations, each, needed_mm(bride, size, each.level))
   }
 }
 

@@ -44,23 +44,6 @@ pub proof fn paid_for_each_task(gown: Gown, workroom: Workroom, tasks: [Task], a
   }
 }
 
-// Two shares that are rounded from the same fraction of their rooms are in proportion.
-pub proof fn rounded_shares_agree(
-  a: Int,
-  room_a: Int,
-  b: Int,
-  room_b: Int,
-  total: Int,
-  whole: Int,
-) {
-  require room_a > 0, room_b > 0, whole > 0
-  require is_rounded_from(a, total * room_a, whole), is_rounded_from(b, total * room_b, whole)
-  claim (a - 1) * room_b < (b + 1) * room_a
-
-  // Multiplied by `whole`, the two sides lie below and above the same number.
-  prove (a - 1) * whole * room_b < total * room_a * room_b < (b + 1) * whole * room_a
-}
-
 // The reach of the chosen sections can be added up seam by seam, since none is chosen twice.
 pub proof fn reach_by_seam(seams: [Seam], chosen: [(Size, Level)], level: Level, needed: Int) {
   require chosen.all_distinct(each => each)
