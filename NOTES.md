@@ -16,13 +16,13 @@ SPEC.md is a short brief. These are the choices that its owner may want to chang
 5. The tasks can be done in the order given: lace comes off before a seam is opened, and goes back after it's closed.
 6. A quote's price is the sum of its tasks, and no size is ranked ahead of a cheaper one.
 7. The gown stays symmetrical: a left seam and its right twin change by the same amount, to within 1 mm.
-8. Every alteration moves the gown at least 1 mm toward the bride's measurement, so none is for nothing or undoes another.
+8. Every alteration moves the gown at least 1 mm toward the bride's measurement, so none undoes another. And every one is needed: the other seams that are altered at its level couldn't make up the difference without it.
 9. A task takes the minutes that the gown or the workroom gives for it, and is charged at the rate for its kind of work.
 
 ## Other rules
 - Every quote ends with a final fitting. Any alteration adds a pinning fitting, and a difference above the workroom's `baste_over_mm` at any level adds a basted one.
 - The time to alter a section doesn't depend on how far it moves.
-- The seams that are chosen share a difference in proportion to how far each can move, and each share is its exact amount rounded up or down. A seam with no take-in limit counts as able to take the whole difference, so a pair of them counts for twice that.
+- If a seam or a pair with no take-in limit is taken in, it takes the whole difference at that level.
 - The left seam of a pair takes an odd millimeter. A pair is priced as one job, even if only its left seam moves.
 - Lace comes off only for an alteration at a seam and level that it covers. Opening the same seam at another level leaves it on.
 - Lace is lifted in the order that it's listed, and replaced in reverse. A piece that lies on top of another has to list the lower one's places too, if it must come off for them.

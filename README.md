@@ -86,7 +86,8 @@ These hold for every answer that `advise` gives, however few steps the search ha
 - No seam is let out beyond its spare fabric or taken in past its limit. The two seams of a pair change by the same amount, except that the left one takes an odd millimeter.
 - At the bust, the waist and the hip, the changes add up exactly to the difference between the bride and the size. The search always picks seams with enough room for that.
 - Every alteration moves at least 1 mm, toward the bride's measurement. So no seam is let out at a level where another is taken in.
-- The seams that are altered at a level share its difference in proportion to how far each can move, give or take less than 1 mm for each seam or pair.
+- Every alteration is needed: the other seams that are altered at its level don't have the room to make up the difference without it.
+- The seams that are altered at a level share its difference in proportion to how far each can move. The share of each seam or pair is its exact amount, rounded up or down.
 
 **The tasks**
 - Each task has the minutes that the gown or the workroom gives for it. Its price is those minutes at the sewing, lace or fitting rate, to the nearest cent, and a quote's price is the sum of its tasks' prices.

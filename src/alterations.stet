@@ -31,6 +31,7 @@ pub fn fit(
   chosen: [(Size, Level)],
 ) -> List<Alteration> {
   proved require rules.has_enough_room(bride, size, seams, chosen)
+  proved require rules.needs_every_section(bride, size, seams, chosen)
   claim rules.stays_within_fabric(seams, result)
   claim rules.makes_it_fit(bride, size, result)
   claim rules.wastes_no_work(bride, size, result)
@@ -52,6 +53,13 @@ fn share_out(
 ) -> List<Alteration> {
   proved require chosen.all_distinct(each => each)
   proved require difference.abs() <= rules.chosen_reach(seams, chosen, level, difference)
+  proved require every each in chosen {
+    each.1 != level
+      or rules.chosen_reach(seams, chosen, level, difference)
+          - rules.reach_at(seams, each.0, level, difference)
+        < difference.abs()
+  }
+
   claim rules.stays_within_fabric(seams, result)
   claim every alteration in result { alteration.level == level }
   claim every alteration in result { rules.is_toward(alteration.change, difference) }
@@ -69,10 +77,18 @@ fn share_out(
   prove rooms.sum() == rules.chosen_reach(seams, chosen, level, difference)
 
   shares = in_proportion(difference.abs(), rooms)
+  prove every room in rooms { room == 0 or rooms.sum() - room < difference.abs() }
+  prove every at, room in rooms { room == 0 or shares[at] > 0 } by {
+    if room > 0 {
+      rules.needed_room_gets_a_share(shares[at], room, difference.abs(), rooms.sum())
+    }
+  }
+
   var alterations = List<Alteration>()
   for at, share in shares {
     invariant every alteration in alterations { alteration.level == level and alteration.seam < at }
     invariant rules.added_mm(alterations, level) == difference.sign() * shares[..at].sum()
+    invariant rules.altered_reach(seams, alterations, level, difference) == rooms[..at].sum()
     invariant every each in alterations { rules.moved_mm(each.change) == shares[each.seam] }
     invariant every each in alterations {
       rules.reach_at(seams, each.seam, level, difference) == rooms[each.seam] > 0

@@ -24,6 +24,7 @@ pub fn choose_sections(
 ) -> Choice {
   proved require rules.can_fit(bride, size, gown.seams)
   claim rules.has_enough_room(bride, size, gown.seams, result.sections)
+  claim rules.needs_every_section(bride, size, gown.seams, result.sections)
 
   var gaps = List<Size>(), candidates = List<Candidate>(), sections = List<(Size, Level)>()
   for gap, level in Level.all {

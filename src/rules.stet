@@ -209,6 +209,21 @@ pub spec fn has_enough_room(
   }
 }
 
+// Without any one of the chosen sections, the others at its level would fall short.
+pub spec fn needs_every_section(
+  bride: Measurements,
+  size: ChartSize,
+  seams: [Seam],
+  chosen: [(Size, Level)],
+) -> Bool {
+  every each in chosen {
+    (at, level) = each
+    needed = needed_mm(bride, size, level)
+    chosen_reach(seams, chosen, level, needed) - reach_at(seams, at, level, needed)
+      < max(needed, -needed)
+  }
+}
+
 pub spec fn is_true_shortfall(seams: [Seam], needed: Int, shortfall: Shortfall) -> Bool {
   shortfall.needed_mm == needed
     and shortfall.available_mm == seams.sum(seam => reach_mm(seam, shortfall.level, needed))

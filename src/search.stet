@@ -56,8 +56,53 @@ pub spec fn is_solution(puzzle: Puzzle, chosen: [Size]) -> Bool {
     and every at, gap in puzzle.gaps { gap <= room_chosen(puzzle.candidates, chosen, at) }
 }
 
-// Returns a solution however few steps it's given.
+// Without the candidate at `at`, the other chosen ones wouldn't fill its gap.
+pub spec fn is_needed(puzzle: Puzzle, chosen: [Size], at: Int) -> Bool {
+  candidate = puzzle.candidates.get(at) else return false
+  gap = puzzle.gaps.get(candidate.gap) else return false
+  room_chosen(puzzle.candidates, chosen, candidate.gap) - candidate.room < gap
+}
+
+// Returns a solution that needs all of its candidates, however few steps it's given.
 pub fn solve(puzzle: Puzzle, step_limit: Size) -> Solution {
+  proved require is_solvable(puzzle)
+  claim is_solution(puzzle, result.chosen)
+  claim every at in result.chosen { is_needed(puzzle, result.chosen, at) }
+
+  var solution = branch_and_bound(puzzle, step_limit)
+  drop_needless(edit solution.chosen, puzzle)
+  solution
+}
+
+// A later choice can make an earlier one needless. The search leaves that one in if it's free, or
+// if the steps run out first.
+fn drop_needless(edit chosen: List<Size>, puzzle: Puzzle) {
+  proved require is_solution(puzzle, chosen)
+  claim is_solution(puzzle, chosen)
+  claim every at in chosen { is_needed(puzzle, chosen, at) }
+
+  var surplus = puzzle.gaps.map(gap => -Int(gap))
+  for done, at in chosen {
+    invariant is_surplus(surplus, puzzle, chosen[..done])
+
+    surplus[puzzle.candidates[at].gap] += puzzle.candidates[at].room
+  }
+
+  // The search chose the best value first, so this drops the worst first.
+  for i in reverse 0..chosen.size {
+    invariant i <= chosen.size and is_solution(puzzle, chosen)
+    invariant is_surplus(surplus, puzzle, chosen)
+    invariant every j in i..chosen.size { is_needed(puzzle, chosen, chosen[j]) }
+
+    candidate = puzzle.candidates[chosen[i]]
+    if candidate.room <= surplus[candidate.gap] {
+      surplus[candidate.gap] -= candidate.room
+      _ = chosen.remove(i)
+    }
+  }
+}
+
+fn branch_and_bound(puzzle: Puzzle, step_limit: Size) -> Solution {
   proved require is_solvable(puzzle)
   claim is_solution(puzzle, result.chosen)
 

@@ -71,6 +71,16 @@ test "an overhead that's too dear for either gap is worth paying for both" {
   expect solve(puzzle, 0) == Solution { chosen: [0, 1], is_cheapest: false }
 }
 
+test "of two candidates that are each needless while the other stays, the worse value is dropped" {
+  puzzle = Puzzle {
+    gaps: [25],
+    candidates: [option(0, 10, 9), option(0, 10, 5), option(0, 20, 30)],
+    overhead_prices: [],
+  }
+
+  expect solve(puzzle, 0) == Solution { chosen: [1, 2], is_cheapest: false }
+}
+
 test "no subset is cheaper than the solution" (seed: u64) {
   puzzle = random_puzzle(seed)
   solution = solve(puzzle, 1_000_000)

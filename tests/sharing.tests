@@ -24,13 +24,12 @@ test "seams that are taken in share by their limits, and a pair counts twice" {
     == [:pair(left_mm: -25, right_mm: -25), :single(mm: -25)]
 }
 
-test "a seam with no take-in limit shares as if it could take the whole difference" {
+test "a seam with no take-in limit takes the whole difference, if it's altered at all" {
   unlimited = Section { spare_mm: 0, take_in_limit_mm: none, alter_minutes: 200 }
   gown = one_size([seam("front", 0), Seam { ..seam("back", 0), waist: unlimited }])
 
-  // A full search would use the unlimited seam alone.
-  quote = advise(body(900, 640, 1000), gown, workroom, search_steps: 0).ranked[0]
-  expect alterations_in(quote).map(each => each.change) == [:single(mm: -20), :single(mm: -40)]
+  quote = advise(body(900, 640, 1000), gown, workroom, search_steps: each(0, 1_000_000)).ranked[0]
+  expect alterations_in(quote).map(each => each.change) == [:single(mm: -60)]
 }
 
 test "rounding doesn't pile up on the last seam" {

@@ -44,6 +44,14 @@ pub proof fn paid_for_each_task(gown: Gown, workroom: Workroom, tasks: [Task], a
   }
 }
 
+// A room that the others can't do without has an exact share of at least 1 mm.
+pub proof fn needed_room_gets_a_share(share: Int, room: Int, total: Int, whole: Int) {
+  require 0 < room <= whole, whole - room < total, is_rounded_from(share, total * room, whole)
+  claim share > 0
+
+  prove total * room >= whole
+}
+
 // The reach of the chosen sections can be added up seam by seam, since none is chosen twice.
 pub proof fn reach_by_seam(seams: [Seam], chosen: [(Size, Level)], level: Level, needed: Int) {
   require chosen.all_distinct(each => each)

@@ -26,6 +26,13 @@ spec fn Search.can_finish(self, from: Int) -> Bool {
     and every gap, amount in @missing { amount <= room_for(@candidates[from..], gap) }
 }
 
+// `surplus` is how much more room the chosen candidates have than each gap needs.
+spec fn is_surplus(surplus: [Int], puzzle: Puzzle, chosen: [Size]) -> Bool {
+  surplus.size == puzzle.gaps.size and every gap, amount in surplus {
+    amount == room_chosen(puzzle.candidates, chosen, gap) - puzzle.gaps[gap]
+  }
+}
+
 proof fn reordering_keeps_room(candidates: [Candidate], order: [Size]) {
   require is_permutation(order.map(at => Int(at)), range_list(0, candidates.size))
   require every at in order { at < candidates.size }
