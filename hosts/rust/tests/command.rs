@@ -1,8 +1,16 @@
 //! Runs the caller as a user would.
+use std::ffi::OsStr;
+use std::net::Shutdown;
+use std::os::fd::OwnedFd;
+use std::os::unix::{ffi::OsStrExt, net::UnixStream};
 use std::process::{Command, Output};
 
+fn workroom() -> Command {
+    Command::new(env!("CARGO_BIN_EXE_workroom"))
+}
+
 fn run(args: &[&str]) -> Output {
-    Command::new(env!("CARGO_BIN_EXE_workroom")).args(args).output().unwrap()
+    workroom().args(args).output().unwrap()
 }
 
 #[test]
@@ -23,4 +31,21 @@ fn it_fails_on_a_measurement_that_is_not_whole_millimeters() {
     let output = run(&["94.5", "765", "1010"]);
     assert_eq!(output.status.code(), Some(1));
     assert_eq!(output.stderr, b"'94.5' isn't a measurement in whole millimeters\n");
+}
+
+#[test]
+fn it_fails_on_a_measurement_that_is_not_text() {
+    let output = workroom().arg(OsStr::from_bytes(b"\xff")).args(["765", "1010"]).output().unwrap();
+    assert_eq!(output.status.code(), Some(1));
+    assert_eq!(output.stderr, "'\u{fffd}' isn't a measurement in whole millimeters\n".as_bytes());
+}
+
+#[test]
+fn it_fails_when_the_ticket_cannot_be_written() {
+    let (closed, _reader) = UnixStream::pair().unwrap();
+    closed.shutdown(Shutdown::Write).unwrap();
+    let output =
+        workroom().args(["940", "765", "1010"]).stdout(OwnedFd::from(closed)).output().unwrap();
+    assert_eq!(output.status.code(), Some(1));
+    assert_eq!(output.stderr, b"Broken pipe (os error 32)\n");
 }
