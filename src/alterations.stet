@@ -77,6 +77,8 @@ fn share_out(
   prove rooms.sum() == rules.chosen_reach(seams, chosen, level, difference)
 
   shares = in_proportion(difference.abs(), rooms)
+
+  // Every chosen seam is needed, so each one moves, and the altered seams are the chosen ones.
   prove every room in rooms { room == 0 or rooms.sum() - room < difference.abs() }
   prove every at, room in rooms { room == 0 or shares[at] > 0 } by {
     if room > 0 {

@@ -90,6 +90,7 @@ fn drop_needless(edit chosen: List<Size>, puzzle: Puzzle) {
 
   // The search chose the best value first, so this drops the worst first.
   for i in reverse 0..chosen.size {
+    // Every gap stays filled. A surplus only shrinks, so a candidate that was kept stays needed.
     invariant i <= chosen.size and is_solution(puzzle, chosen)
     invariant is_surplus(surplus, puzzle, chosen)
     invariant every j in i..chosen.size { is_needed(puzzle, chosen, chosen[j]) }

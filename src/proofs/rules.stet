@@ -48,8 +48,6 @@ pub proof fn paid_for_each_task(gown: Gown, workroom: Workroom, tasks: [Task], a
 pub proof fn needed_room_gets_a_share(share: Int, room: Int, total: Int, whole: Int) {
   require 0 < room <= whole, whole - room < total, is_rounded_from(share, total * room, whole)
   claim share > 0
-
-  prove total * room >= whole
 }
 
 // The reach of the chosen sections can be added up seam by seam, since none is chosen twice.

@@ -1,4 +1,4 @@
-// Why the search always finds a solution.
+// Why the search always finds a solution, and needs all of it.
 
 part of search
 
