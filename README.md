@@ -72,7 +72,8 @@ fn main() -> Result<(), Box<dyn std::error::Error>> {
 
 - A chart gives the body that each size fits, and not the garment's own measurements.
 - `spare_mm` is what a seam can add to the girth, counting both of its edges. For a pair, it's for each of the two seams, while minutes are for both together.
-- Seams are chosen for the lowest price, counting the lace over them. The last argument limits that search, to about a tenth of a second for each size. A gown with 16 seams and 30 pieces of lace took 25 ms for a whole chart of 20 sizes. With 24 seams, the limit was reached for a few distant sizes. Such a quote still fits and has its true price, but its `is_cheapest` is false, and it may rank lower than it deserves.
+- Seams are chosen for the lowest price, counting the lace over them. The last argument limits that search, to about a tenth of a second for each size. What counts is the number of entries in `seams`, so a pair counts once. Random gowns with up to ten entries took about 0.1 s or less for a whole chart of 20 sizes. The limit was reached for up to a tenth of the quotes with 12 entries, a quarter with 16, and most with 24. Such a quote still fits and has its true price, but its `is_cheapest` is false. It may cost hundreds of dollars more than it has to, and rank lower than it deserves.
+- The work outside the search isn't limited, and grows with the number of seams times the pieces of lace. With 1,000 seams and 3,000 pieces, it adds a tenth of a second for each size.
 
 ## What's proved
 These hold for every answer that `advise` gives, however few steps the search has. The claims are in gown.stet, and their terms in src/rules.stet.
@@ -101,4 +102,4 @@ It's also proved that no call runs forever.
 - **That the chosen seams are the cheapest,** when `is_cheapest` says so. That's tested against a model that tries every set, on random gowns of up to seven seams and eight pieces of lace, with small, lifelike and very large prices. The ranking is proved of the prices that are quoted, so that the first size is the cheapest possible rests on this test too.
 - **The words** of a task, a refusal or a `BadGown`, and which mistake a `BadGown` names.
 - **How long a call takes,** and the Rust caller. The timings above were measured by hand.
-- **That a call never panics.** Some indexes and sums are still checked at run time, and tests with the largest number in every field trip none of them. If one failed, Rust would get an error and no advice.
+- **That a call never panics.** Some indexes and sums are still checked at run time, and tests with the largest number in every field trip none of them. A sum of prices does overflow with a million pieces of lace, each at the largest minutes and rate. Rust then gets an error and no advice.
