@@ -6,7 +6,7 @@ import ./src/design { BadGown, Gown }
 import ./src/labor { Workroom }
 import ./src/rules
 import ./src/seams { Seam, Shortfall, find_shortfall }
-import ./src/sizes { ChartSize, Level, Measurements }
+import ./src/sizes { ChartSize, Differences, Level, Measurements }
 import ./src/tasks { Task, list_work, to_task }
 
 // A size that can be altered to fit.
@@ -49,18 +49,18 @@ export fn advise(
   claim if succeeds {
     is_permutation(
       result.ranked.map(quote => quote.size),
-      gown.chart.filter(size => rules.can_fit(bride, size, gown.seams)),
+      gown.chart.filter(size => rules.can_fit(rules.needs_of(bride, size), gown.seams)),
     )
   }
 
   claim if succeeds {
     result.refused.map(refusal => refusal.size)
-      == gown.chart.filter(size => not rules.can_fit(bride, size, gown.seams))
+      == gown.chart.filter(size => not rules.can_fit(rules.needs_of(bride, size), gown.seams))
   }
 
   claim if succeeds {
     every refusal in result.refused {
-      rules.explains_refusal(bride, refusal.size, gown.seams, refusal.shortfalls)
+      rules.explains_refusal(rules.needs_of(bride, refusal.size), gown.seams, refusal.shortfalls)
     }
   }
 
@@ -93,7 +93,7 @@ export fn advise(
       every i in 0..j { appears_before(gown.chart, ranked[i].size, ranked[j].size) }
     }
 
-    shortfalls = find_shortfalls(bride, size, gown.seams)
+    shortfalls = find_shortfalls(size.differences(bride), gown.seams)
     if shortfalls.is_empty() {
       ranked.push(make_quote(bride, size, gown, workroom, search_steps))
     } else {
@@ -107,16 +107,17 @@ export fn advise(
 
 // All that has to be true of a quote.
 spec fn is_sound(bride: Measurements, gown: Gown, workroom: Workroom, quote: Quote) -> Bool {
+  needs = rules.needs_of(bride, quote.size)
   work = rules.work_of(quote.tasks)
   alterations = rules.alterations_of(work)
   rules.stays_within_fabric(gown.seams, alterations)
-    and rules.makes_it_fit(bride, quote.size, alterations)
-    and rules.wastes_no_work(bride, quote.size, alterations)
-    and rules.needs_every_alteration(bride, quote.size, gown.seams, alterations)
-    and rules.shares_in_proportion(bride, quote.size, gown.seams, alterations)
+    and rules.makes_it_fit(needs, alterations)
+    and rules.wastes_no_work(needs, alterations)
+    and rules.needs_every_alteration(needs, gown.seams, alterations)
+    and rules.shares_in_proportion(needs, gown.seams, alterations)
     and rules.charges_lace_once(gown, alterations, work)
     and rules.opens_seams_once(gown, alterations, work)
-    and rules.has_its_fittings(alterations, rules.needs_basting(bride, quote.size, workroom), work)
+    and rules.has_its_fittings(alterations, rules.needs_basting(needs, workroom), work)
     and rules.is_in_order(work)
     and (every task in quote.tasks { rules.is_priced_right(gown, workroom, task) })
     and rules.pays_for_lace_once(gown, workroom, quote.tasks)
@@ -128,10 +129,11 @@ spec fn is_sound(bride: Measurements, gown: Gown, workroom: Workroom, quote: Quo
 spec fn ranks_ahead(bride: Measurements, chart: [ChartSize], a: Quote, b: Quote) -> Bool {
   if a.price_cents != b.price_cents { return a.price_cents < b.price_cents }
 
-  more_change = rules.mm_to_change(bride, b.size) - rules.mm_to_change(bride, a.size)
+  (first, second) = (rules.needs_of(bride, a.size), rules.needs_of(bride, b.size))
+  more_change = rules.mm_to_change(second) - rules.mm_to_change(first)
   if more_change != 0 { return more_change > 0 }
 
-  more_let_out = rules.mm_to_let_out(bride, b.size) - rules.mm_to_let_out(bride, a.size)
+  more_let_out = rules.mm_to_let_out(second) - rules.mm_to_let_out(first)
   if more_let_out != 0 { return more_let_out > 0 }
 
   appears_before(chart, a.size, b.size)
@@ -150,20 +152,18 @@ fn sort_best_first(edit quotes: List<Quote>, bride: Measurements, chart: ProofOn
   }
 
   quotes.sort_by(quote => {
-    bust = quote.size.difference(bride, :bust)
-    waist = quote.size.difference(bride, :waist)
-    hip = quote.size.difference(bride, :hip)
+    Differences { bust, waist, hip } = quote.size.differences(bride)
     distance = bust.abs() + waist.abs() + hip.abs()
     let_out = max(bust, 0) + max(waist, 0) + max(hip, 0)
     (quote.price_cents, distance, let_out)
   })
 }
 
-fn find_shortfalls(bride: Measurements, size: ChartSize, seams: [Seam]) -> List<Shortfall> {
-  claim result.is_empty() == rules.can_fit(bride, size, seams)
-  claim rules.explains_refusal(bride, size, seams, result)
+fn find_shortfalls(needs: Differences, seams: [Seam]) -> List<Shortfall> {
+  claim result.is_empty() == rules.can_fit(needs, seams)
+  claim rules.explains_refusal(needs, seams, result)
 
-  Level.all.filter_map(level => find_shortfall(seams, level, size.difference(bride, level)))
+  Level.all.filter_map(level => find_shortfall(seams, level, needs.at(level)))
 }
 
 fn make_quote(
@@ -173,12 +173,13 @@ fn make_quote(
   workroom: Workroom,
   search_steps: Size,
 ) -> Quote {
-  proved require rules.can_fit(bride, size, gown.seams)
+  proved require rules.can_fit(rules.needs_of(bride, size), gown.seams)
   claim result.size == size and is_sound(bride, gown, workroom, result)
 
-  choice = choose_sections(bride, size, gown, workroom, search_steps)
-  alterations = fit(bride, size, gown.seams, choice.sections)
-  is_basted = Level.all.any(level => size.difference(bride, level).abs() > workroom.baste_over_mm)
+  needs = size.differences(bride)
+  choice = choose_sections(needs, gown, workroom, search_steps)
+  alterations = fit(needs, gown.seams, choice.sections)
+  is_basted = Level.all.any(level => needs.at(level).abs() > workroom.baste_over_mm)
   tasks = list_work(gown, alterations, is_basted).map(work => to_task(work, gown, workroom))
   prove rules.pays_for_lace_once(gown, workroom, tasks) by {
     prove every at, piece in gown.lace {

@@ -2,7 +2,7 @@
 
 import ./rules
 import ./seams { Room, Seam }
-import ./sizes { ChartSize, Difference, Level, Measurements }
+import ./sizes { Difference, Differences, Level }
 
 // What an alteration adds to the gown's girth. A seam that's let out has a positive amount, and one
 // that's taken in has a negative amount.
@@ -23,24 +23,19 @@ pub fn Change.total_mm(self) -> Int {
   }
 }
 
-// Returns the alterations that fit `size` to the bride, from the top down.
-pub fn fit(
-  bride: Measurements,
-  size: ChartSize,
-  seams: [Seam],
-  chosen: [(Size, Level)],
-) -> List<Alteration> {
-  proved require rules.has_enough_room(bride, size, seams, chosen)
-  proved require rules.needs_every_section(bride, size, seams, chosen)
+// Returns the alterations that make up `needs`, from the top down.
+pub fn fit(needs: Differences, seams: [Seam], chosen: [(Size, Level)]) -> List<Alteration> {
+  proved require rules.has_enough_room(needs, seams, chosen)
+  proved require rules.needs_every_section(needs, seams, chosen)
   claim rules.stays_within_fabric(seams, result)
-  claim rules.makes_it_fit(bride, size, result)
-  claim rules.wastes_no_work(bride, size, result)
-  claim rules.needs_every_alteration(bride, size, seams, result)
-  claim rules.shares_in_proportion(bride, size, seams, result)
+  claim rules.makes_it_fit(needs, result)
+  claim rules.wastes_no_work(needs, result)
+  claim rules.needs_every_alteration(needs, seams, result)
+  claim rules.shares_in_proportion(needs, seams, result)
 
-  bust = share_out(seams, chosen, :bust, size.difference(bride, :bust))
-  waist = share_out(seams, chosen, :waist, size.difference(bride, :waist))
-  hip = share_out(seams, chosen, :hip, size.difference(bride, :hip))
+  bust = share_out(seams, chosen, :bust, needs.at(:bust))
+  waist = share_out(seams, chosen, :waist, needs.at(:waist))
+  hip = share_out(seams, chosen, :hip, needs.at(:hip))
   bust + waist + hip
 }
 

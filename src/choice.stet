@@ -5,7 +5,7 @@ import ./labor { Workroom, price }
 import ./rules
 import ./search { Candidate, Puzzle, room_chosen, room_for, solve }
 import ./seams { Seam }
-import ./sizes { ChartSize, Level, Measurements }
+import ./sizes { Differences, Level }
 
 pub data Choice {
   // The sections to alter, each as a position in the gown's `seams` and a level.
@@ -13,29 +13,28 @@ pub data Choice {
   is_cheapest: Bool,
 }
 
-// Returns the sections that can fit `size` to the bride for the least. Fittings are left out of the
+// Returns the sections that can make up `needs` for the least. Fittings are left out of the
 // price, since they don't depend on the choice.
 pub fn choose_sections(
-  bride: Measurements,
-  size: ChartSize,
+  needs: Differences,
   gown: Gown,
   workroom: Workroom,
   step_limit: Size,
 ) -> Choice {
-  proved require rules.can_fit(bride, size, gown.seams)
-  claim rules.has_enough_room(bride, size, gown.seams, result.sections)
-  claim rules.needs_every_section(bride, size, gown.seams, result.sections)
+  proved require rules.can_fit(needs, gown.seams)
+  claim rules.has_enough_room(needs, gown.seams, result.sections)
+  claim rules.needs_every_section(needs, gown.seams, result.sections)
 
   var gaps = List<Size>(), candidates = List<Candidate>(), sections = List<(Size, Level)>()
   for gap, level in Level.all {
-    invariant gaps.size == gap and stand_for(candidates, sections, bride, size, gown.seams)
+    invariant gaps.size == gap and stand_for(candidates, sections, needs, gown.seams)
     invariant every each in sections { Int(each.1) < gap }
     invariant every done in 0..gap {
-      gaps[done] == rules.needed_mm(bride, size, Level.all[done]).abs()
+      gaps[done] == rules.needed_mm(needs, Level.all[done]).abs()
         and gaps[done] <= room_for(candidates, done)
     }
 
-    difference = size.difference(bride, level)
+    difference = needs.at(level)
     gaps.push(difference.abs())
     if difference == 0 { continue }
 
@@ -67,7 +66,7 @@ pub fn choose_sections(
       gown.seams,
       solution.chosen.map(at => sections[at]),
       level,
-      rules.needed_mm(bride, size, level),
+      rules.needed_mm(needs, level),
     ) == room_chosen(puzzle.candidates, solution.chosen, Int(level))
   }
 
@@ -78,8 +77,7 @@ pub fn choose_sections(
 spec fn stand_for(
   candidates: [Candidate],
   sections: [(Size, Level)],
-  bride: Measurements,
-  size: ChartSize,
+  needs: Differences,
   seams: [Seam],
 ) -> Bool {
   candidates.size == sections.size
@@ -87,8 +85,7 @@ spec fn stand_for(
     and every i, section in sections {
       (at, level) = section
       candidates[i].gap == Int(level)
-        and candidates[i].room
-          == rules.reach_at(seams, at, level, rules.needed_mm(bride, size, level))
+        and candidates[i].room == rules.reach_at(seams, at, level, rules.needed_mm(needs, level))
     }
 }
 

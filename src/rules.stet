@@ -8,24 +8,32 @@ import ./design { Gown }
 import ./labor { Minutes, Workroom }
 import ./lace { Lace }
 import ./seams { Seam, Section, Shortfall }
-import ./sizes { ChartSize, Level, Measurements }
+import ./sizes { ChartSize, Differences, Level, Measurements }
 import ./tasks { Fitting, Task, Work }
 
-pub spec fn needed_mm(bride: Measurements, size: ChartSize, level: Level) -> Int {
+pub spec fn needs_of(bride: Measurements, size: ChartSize) -> Differences {
+  Differences {
+    bust: Int(bride.bust) - size.fits.bust,
+    waist: Int(bride.waist) - size.fits.waist,
+    hip: Int(bride.hip) - size.fits.hip,
+  }
+}
+
+pub spec fn needed_mm(needs: Differences, level: Level) -> Int {
   match level {
-    :bust => Int(bride.bust) - size.fits.bust
-    :waist => Int(bride.waist) - size.fits.waist
-    :hip => Int(bride.hip) - size.fits.hip
+    :bust => needs.bust
+    :waist => needs.waist
+    :hip => needs.hip
   }
 }
 
 // How many millimeters a size has to change in all, whichever the direction.
-pub spec fn mm_to_change(bride: Measurements, size: ChartSize) -> Int {
-  Level.all.sum(level => max(needed_mm(bride, size, level), -needed_mm(bride, size, level)))
+pub spec fn mm_to_change(needs: Differences) -> Int {
+  Level.all.sum(level => max(needed_mm(needs, level), -needed_mm(needs, level)))
 }
 
-pub spec fn mm_to_let_out(bride: Measurements, size: ChartSize) -> Int {
-  Level.all.sum(level => max(needed_mm(bride, size, level), 0))
+pub spec fn mm_to_let_out(needs: Differences) -> Int {
+  Level.all.sum(level => max(needed_mm(needs, level), 0))
 }
 
 pub spec fn section_at(seam: Seam, level: Level) -> Section? {
@@ -71,10 +79,8 @@ pub spec fn added_mm(alterations: [Alteration], level: Level) -> Int {
   })
 }
 
-pub spec fn makes_it_fit(bride: Measurements, size: ChartSize, alterations: [Alteration]) -> Bool {
-  every level: Level {
-    added_mm(alterations, level) == needed_mm(bride, size, level)
-  }
+pub spec fn makes_it_fit(needs: Differences, alterations: [Alteration]) -> Bool {
+  every level: Level { added_mm(alterations, level) == needed_mm(needs, level) }
 }
 
 // The change moves at least a millimeter, and nothing moves away from what's needed. The left seam
@@ -88,12 +94,8 @@ pub spec fn is_toward(change: Change, needed: Int) -> Bool {
 }
 
 // No alteration is for nothing, and none undoes another.
-pub spec fn wastes_no_work(
-  bride: Measurements,
-  size: ChartSize,
-  alterations: [Alteration],
-) -> Bool {
-  every each in alterations { is_toward(each.change, needed_mm(bride, size, each.level)) }
+pub spec fn wastes_no_work(needs: Differences, alterations: [Alteration]) -> Bool {
+  every each in alterations { is_toward(each.change, needed_mm(needs, each.level)) }
 }
 
 // Returns how much of `needed` a seam or a pair could make up, in its direction.
@@ -142,13 +144,12 @@ pub spec fn is_needed(
 }
 
 pub spec fn needs_every_alteration(
-  bride: Measurements,
-  size: ChartSize,
+  needs: Differences,
   seams: [Seam],
   alterations: [Alteration],
 ) -> Bool {
   every each in alterations {
-    is_needed(seams, alterations, each, needed_mm(bride, size, each.level))
+    is_needed(seams, alterations, each, needed_mm(needs, each.level))
   }
 }
 
@@ -167,13 +168,12 @@ pub spec fn is_in_proportion(
 }
 
 pub spec fn shares_in_proportion(
-  bride: Measurements,
-  size: ChartSize,
+  needs: Differences,
   seams: [Seam],
   alterations: [Alteration],
 ) -> Bool {
   every each in alterations {
-    is_in_proportion(seams, alterations, each, needed_mm(bride, size, each.level))
+    is_in_proportion(seams, alterations, each, needed_mm(needs, each.level))
   }
 }
 
@@ -186,10 +186,10 @@ pub spec fn can_reach(seams: [Seam], level: Level, needed: Int) -> Bool {
   max(needed, -needed) <= seams.sum(seam => reach_mm(seam, level, needed))
 }
 
-pub spec fn can_fit(bride: Measurements, size: ChartSize, seams: [Seam]) -> Bool {
-  can_reach(seams, :bust, needed_mm(bride, size, :bust))
-    and can_reach(seams, :waist, needed_mm(bride, size, :waist))
-    and can_reach(seams, :hip, needed_mm(bride, size, :hip))
+pub spec fn can_fit(needs: Differences, seams: [Seam]) -> Bool {
+  can_reach(seams, :bust, needed_mm(needs, :bust))
+    and can_reach(seams, :waist, needed_mm(needs, :waist))
+    and can_reach(seams, :hip, needed_mm(needs, :hip))
 }
 
 pub spec fn chosen_reach(seams: [Seam], chosen: [(Size, Level)], level: Level, needed: Int) -> Int {
@@ -197,28 +197,22 @@ pub spec fn chosen_reach(seams: [Seam], chosen: [(Size, Level)], level: Level, n
 }
 
 // The chosen sections can make up every difference, with none of them counted twice.
-pub spec fn has_enough_room(
-  bride: Measurements,
-  size: ChartSize,
-  seams: [Seam],
-  chosen: [(Size, Level)],
-) -> Bool {
+pub spec fn has_enough_room(needs: Differences, seams: [Seam], chosen: [(Size, Level)]) -> Bool {
   chosen.all_distinct(each => each) and every level: Level {
-    needed = needed_mm(bride, size, level)
+    needed = needed_mm(needs, level)
     max(needed, -needed) <= chosen_reach(seams, chosen, level, needed)
   }
 }
 
 // Without any one of the chosen sections, the others at its level would fall short.
 pub spec fn needs_every_section(
-  bride: Measurements,
-  size: ChartSize,
+  needs: Differences,
   seams: [Seam],
   chosen: [(Size, Level)],
 ) -> Bool {
   every each in chosen {
     (at, level) = each
-    needed = needed_mm(bride, size, level)
+    needed = needed_mm(needs, level)
     chosen_reach(seams, chosen, level, needed) - reach_at(seams, at, level, needed)
       < max(needed, -needed)
   }
@@ -230,17 +224,10 @@ pub spec fn is_true_shortfall(seams: [Seam], needed: Int, shortfall: Shortfall) 
 }
 
 // There's one shortfall, with the right figures, for each level that the seams can't reach.
-pub spec fn explains_refusal(
-  bride: Measurements,
-  size: ChartSize,
-  seams: [Seam],
-  shortfalls: [Shortfall],
-) -> Bool {
+pub spec fn explains_refusal(needs: Differences, seams: [Seam], shortfalls: [Shortfall]) -> Bool {
   shortfalls.map(each => each.level)
-      == Level.all.filter(level => not can_reach(seams, level, needed_mm(bride, size, level)))
-    and every each in shortfalls {
-      is_true_shortfall(seams, needed_mm(bride, size, each.level), each)
-    }
+      == Level.all.filter(level => not can_reach(seams, level, needed_mm(needs, level)))
+    and every each in shortfalls { is_true_shortfall(seams, needed_mm(needs, each.level), each) }
 }
 
 pub spec fn is_well_described(gown: Gown) -> Bool {
@@ -316,10 +303,10 @@ pub spec fn fittings(work: [Work], kind: Fitting) -> Int {
   work.count(each => each is :fitting(fitting) and fitting == kind)
 }
 
-pub spec fn needs_basting(bride: Measurements, size: ChartSize, workroom: Workroom) -> Bool {
+pub spec fn needs_basting(needs: Differences, workroom: Workroom) -> Bool {
   any level: Level {
-    needed_mm(bride, size, level) > workroom.baste_over_mm
-      or -needed_mm(bride, size, level) > workroom.baste_over_mm
+    needed_mm(needs, level) > workroom.baste_over_mm
+      or -needed_mm(needs, level) > workroom.baste_over_mm
   }
 }
 

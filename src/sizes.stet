@@ -17,7 +17,13 @@ pub data ChartSize {
   fits: Measurements,
 }
 
-pub fn Measurements.at(self, level: Level) -> Girth {
+// How much a size has to grow at one level. It's negative if the size has to shrink.
+pub type Difference = Int where -65_535 <= it <= 65_535
+
+// All that the alterations have to make up.
+pub data Differences { bust: Difference, waist: Difference, hip: Difference }
+
+pub fn Differences.at(self, level: Level) -> Difference {
   match level {
     :bust => @bust
     :waist => @waist
@@ -25,9 +31,10 @@ pub fn Measurements.at(self, level: Level) -> Girth {
   }
 }
 
-// How much a size has to grow at one level. It's negative if the size has to shrink.
-pub type Difference = Int where -65_535 <= it <= 65_535
-
-pub fn ChartSize.difference(self, bride: Measurements, level: Level) -> Difference {
-  Int(bride.at(level)) - @fits.at(level)
+pub fn ChartSize.differences(self, bride: Measurements) -> Differences {
+  Differences {
+    bust: Int(bride.bust) - @fits.bust,
+    waist: Int(bride.waist) - @fits.waist,
+    hip: Int(bride.hip) - @fits.hip,
+  }
 }
