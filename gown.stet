@@ -6,7 +6,7 @@ import ./src/design { BadGown, Gown }
 import ./src/labor { Workroom }
 import ./src/rules
 import ./src/seams { Seam, Shortfall, find_shortfall }
-import ./src/sizes { ChartSize, Differences, Level, Measurements }
+import ./src/sizes { ChartSize, Differences, Level, Measurements, Surcharge }
 import ./src/tasks { Task, list_work, to_task }
 
 // A size that can be altered to fit.
@@ -16,6 +16,9 @@ pub data Quote {
   tasks: List<Task>,
   // The sum of the tasks' prices.
   price_cents: Int,
+  size_surcharge_cents: Surcharge,
+  // The tasks' price plus the surcharge.
+  total_cents: Int,
   // This is false if the search ran out of steps. The tasks still fit the gown, at the price given,
   // but another choice of seams might cost less.
   is_cheapest: Bool,
@@ -25,7 +28,7 @@ pub data Quote {
 pub data Refusal { size: ChartSize, shortfalls: List<Shortfall> }
 
 pub data Advice {
-  // The cheapest size to alter comes first, and is the one to order. This is empty if none will do.
+  // The lowest total comes first, and is the size to order. This is empty if none will do.
   ranked: List<Quote>,
   // These are in the chart's order.
   refused: List<Refusal>,
@@ -64,14 +67,14 @@ export fn advise(
     }
   }
 
-  // No size is ranked ahead of a cheaper one.
+  // No size is ranked ahead of a lower total.
   claim if succeeds {
     every j in 0..result.ranked.size {
-      every i in 0..j { result.ranked[i].price_cents <= result.ranked[j].price_cents }
+      every i in 0..j { result.ranked[i].total_cents <= result.ranked[j].total_cents }
     }
   }
 
-  // Ties in price are settled in one way only.
+  // Ties are settled in one way only.
   claim if succeeds {
     every j in 0..result.ranked.size {
       every i in 0..j {
@@ -122,12 +125,14 @@ spec fn is_sound(bride: Measurements, gown: Gown, workroom: Workroom, quote: Quo
     and (every task in quote.tasks { rules.is_priced_right(gown, workroom, task) })
     and rules.pays_for_lace_once(gown, workroom, quote.tasks)
     and quote.price_cents == quote.tasks.sum(task => task.price_cents)
+    and quote.size_surcharge_cents == quote.size.surcharge_cents
+    and quote.total_cents == quote.price_cents + quote.size_surcharge_cents
 }
 
-// The lower price wins. Then it's the fewer millimeters to change, the fewer to let out, and the
+// The lower total wins. Then it's the fewer millimeters to change, the fewer to let out, and the
 // earlier place in the chart.
 spec fn ranks_ahead(bride: Measurements, chart: [ChartSize], a: Quote, b: Quote) -> Bool {
-  if a.price_cents != b.price_cents { return a.price_cents < b.price_cents }
+  if a.total_cents != b.total_cents { return a.total_cents < b.total_cents }
 
   (first, second) = (rules.needs_of(bride, a.size), rules.needs_of(bride, b.size))
   more_change = rules.mm_to_change(second) - rules.mm_to_change(first)
@@ -139,7 +144,7 @@ spec fn ranks_ahead(bride: Measurements, chart: [ChartSize], a: Quote, b: Quote)
   appears_before(chart, a.size, b.size)
 }
 
-// Of two sizes at the same price, the closer one ranks first. After that it's the one that's let
+// Of two sizes with the same total, the closer one ranks first. After that it's the one that's let
 // out less, since letting out can show the old stitching, and uses up what's spare.
 fn sort_best_first(edit quotes: List<Quote>, bride: Measurements, chart: ProofOnly<[ChartSize]>) {
   proved require every j in 0..quotes.size {
@@ -155,7 +160,7 @@ fn sort_best_first(edit quotes: List<Quote>, bride: Measurements, chart: ProofOn
     Differences { bust, waist, hip } = quote.size.differences(bride)
     distance = bust.abs() + waist.abs() + hip.abs()
     let_out = max(bust, 0) + max(waist, 0) + max(hip, 0)
-    (quote.price_cents, distance, let_out)
+    (quote.total_cents, distance, let_out)
   })
 }
 
@@ -190,10 +195,13 @@ fn make_quote(
     }
   }
 
+  price_cents = tasks.sum(task => Int(task.price_cents))
   Quote {
     size,
     tasks,
-    price_cents: tasks.sum(task => Int(task.price_cents)),
+    price_cents,
+    size_surcharge_cents: size.surcharge_cents,
+    total_cents: price_cents + size.surcharge_cents,
     is_cheapest: choice.is_cheapest,
   }
 }

@@ -10,11 +10,15 @@ pub type Girth = Millimeters where it > 0
 
 pub data Measurements { bust: Girth, waist: Girth, hip: Girth }
 
+// What the maker adds to the gown's price.
+pub type Surcharge = u32
+
 // One row of a maker's chart.
 pub data ChartSize {
   name: Text,
   // The body that this size fits with no alterations. These aren't the garment's own measurements.
   fits: Measurements,
+  surcharge_cents: Surcharge = 0,
 }
 
 // How much a size has to grow at one level. It's negative if the size has to shrink.

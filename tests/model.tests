@@ -28,7 +28,11 @@ table Scale | seams: Int | pieces: Int | girth: Int | fabric: Int | minutes: Int
 fn random_order(seed: u64, scale: Scale) -> Order {
   var rng = random.new(seed), gown = Gown { chart: [], seams: [], lace: [] }
   for at in 0..4 {
-    gown.chart.push(ChartSize { name: "{at}", fits: random_body(edit rng, scale) })
+    gown.chart.push(ChartSize {
+      name: "{at}",
+      fits: random_body(edit rng, scale),
+      surcharge_cents: random_surcharge(edit rng, scale),
+    })
   }
 
   seam_count = 1 + rng.below(scale.seams)
@@ -87,6 +91,11 @@ fn random_body(edit rng: random.Rng, scale: Scale) -> Measurements {
     u16(700 + rng.below(scale.girth)),
     u16(1000 + rng.below(scale.girth)),
   )
+}
+
+// Half of them are zero, so that totals can still tie.
+fn random_surcharge(edit rng: random.Rng, scale: Scale) -> u32 {
+  if rng.below(2) == 0 { 0 } else { u32(rng.below(scale.rate)) }
 }
 
 fn random_section(edit rng: random.Rng, scale: Scale) -> Section? {
@@ -234,6 +243,8 @@ fn Order.sew(self, quote: Quote) {
   expect quote.tasks.last()?.work == Work.fitting(:final)
   for at, level in Level.all { expect added[at] == @needed(quote.size, level) }
   expect quote.price_cents == @price(quote.size, altered)
+  expect quote.size_surcharge_cents == quote.size.surcharge_cents
+  expect quote.total_cents == quote.price_cents + quote.size.surcharge_cents
 }
 
 test "each size is refused, or quoted at the lowest possible price" (seed: u64) {
@@ -246,7 +257,7 @@ test "each size is refused, or quoted at the lowest possible price" (seed: u64) 
   }
 
   expect advice.ranked.size + advice.refused.size == order.gown.chart.size
-  expect advice.ranked.map(quote => quote.price_cents).is_sorted()
+  expect advice.ranked.map(quote => quote.total_cents).is_sorted()
 }
 
 test "a quote can be sewn as written, however short the search" (seed: u64, search_steps: u8) {

@@ -1,6 +1,6 @@
 import /gown { advise }
 import /src/design { Gown }
-import /src/sizes { ChartSize, Measurements }
+import /src/sizes { ChartSize, Measurements, Surcharge }
 import ./samples { body, lace_over, seam, workroom }
 
 // Ranks sizes named A, B, C and so on, for a gown with lace at the bust.
@@ -36,4 +36,23 @@ test "every level counts toward how far a size is let out" {
 test "a refused size isn't ranked, however close it is" {
   expect ranking([body(900, 684, 1000), body(930, 730, 1030)]) == "B"
   expect ranking([body(900, 684, 1000)]) == ""
+}
+
+// Returns each size's name, price, surcharge and total, where A fits and B needs $50 more work.
+fn totals(surcharge_cents: Surcharge) -> List<(Text, Int, Surcharge, Int)> {
+  chart: List<ChartSize> = [
+    ChartSize { name: "B", fits: body(900, 705, 1000) },
+    ChartSize { name: "A", fits: body(900, 700, 1000), surcharge_cents },
+  ]
+
+  advice =
+    advise(body(900, 700, 1000), Gown { chart, seams: [seam("back", 15)], lace: [] }, workroom)
+  advice.ranked.map(
+    each => (each.size.name, each.price_cents, each.size_surcharge_cents, each.total_cents)
+  )
+}
+
+test "a size's surcharge counts toward its rank, and not toward the price of its tasks" {
+  expect totals(5000) == [("A", 1500, 5000, 6500), ("B", 6500, 0, 6500)]
+  expect totals(5001) == [("B", 6500, 0, 6500), ("A", 1500, 5001, 6501)]
 }

@@ -16,6 +16,7 @@ pub fn sample_gown() -> Gown {
     let size = |name: &str, bust, waist, hip| ChartSize {
         name: name.into(),
         fits: Measurements { bust, waist, hip },
+        surcharge_cents: 0,
     };
     let section = |spare_mm, take_in_limit_mm, alter_minutes| {
         Some(Section { spare_mm, take_in_limit_mm: Some(take_in_limit_mm), alter_minutes })
@@ -104,7 +105,7 @@ pub fn report(advice: &Advice) -> String {
 
 fn summary(quote: &Quote) -> String {
     let doubt = if quote.is_cheapest { "" } else { " (other seams might cost less)" };
-    format!("{}: {}{doubt}", quote.size.name, dollars(quote.price_cents))
+    format!("{}: {}{doubt}", quote.size.name, dollars(quote.total_cents))
 }
 
 fn dollars(cents: i64) -> String {

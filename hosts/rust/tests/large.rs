@@ -20,6 +20,7 @@ fn paneled_gown(pairs: usize, pieces: usize, variety: u16) -> Gown {
     let chart = (0..20).map(|at| ChartSize {
         name: at.to_string(),
         fits: Measurements { bust: 800 + 30 * at, waist: 600 + 30 * at, hip: 880 + 30 * at },
+        surcharge_cents: 0,
     });
     let seams = (0..pairs)
         .map(|at| {
