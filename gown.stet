@@ -1,30 +1,33 @@
-// Chooses the size of a wedding gown to order, and plans its alterations.
+// Chooses the size and cut of a wedding gown to order, and plans its alterations.
 
 import ./src/alterations { fit }
 import ./src/choice { choose_sections }
 import ./src/design { BadGown, Gown }
 import ./src/labor { Workroom }
 import ./src/rules
-import ./src/seams { Seam, Shortfall, find_shortfall }
-import ./src/sizes { ChartSize, Differences, Level, Measurements, Surcharge }
+import ./src/seams { Seam, Shortfall, find_shortfall, total_room }
+import ./src/sizes { ChartSize, Cut, Differences, Goal, Length, Level, Measurements, Surcharge }
 import ./src/tasks { Task, list_work, to_task }
 
-// A size that can be altered to fit.
+// A size that can be altered to fit, in the cut with the lowest total.
 pub data Quote {
   size: ChartSize,
+  // This is none if the bride didn't give her length.
+  cut: Cut?,
   // These are in the order that they're done.
   tasks: List<Task>,
   // The sum of the tasks' prices.
   price_cents: Int,
   size_surcharge_cents: Surcharge,
-  // The tasks' price plus the surcharge.
+  cut_surcharge_cents: Surcharge,
+  // The tasks' price plus both surcharges.
   total_cents: Int,
   // This is false if the search ran out of steps. The tasks still fit the gown, at the price given,
-  // but another choice of seams might cost less.
+  // but another choice of cut or seams might cost less.
   is_cheapest: Bool,
 }
 
-// A size that can't be altered to fit, with each level that rules it out.
+// A size that can't be altered to fit, with each level that rules it out. The length comes last.
 pub data Refusal { size: ChartSize, shortfalls: List<Shortfall> }
 
 pub data Advice {
@@ -37,33 +40,41 @@ pub data Advice {
 // This many steps take about a tenth of a second.
 export const default_search_steps: Size = 50_000_000
 
-// Tries each of the gown's sizes on the bride. `search_steps` limits the search for the cheapest
-// seams to alter in each size.
+// Tries each of the gown's sizes on the bride, and each of its cuts if she gives her `length`.
+// `search_steps` limits the search for the cheapest seams to alter in each size and cut.
 export fn advise(
   bride: Measurements,
   gown: Gown,
   workroom: Workroom,
   search_steps: Size = default_search_steps,
+  length: Length? = none,
 ) -> Advice fails BadGown {
-  claim terminates
-  claim succeeds == rules.is_well_described(gown)
+  spec wanted = Goal { girths: bride, length, leeway_mm: workroom.length_leeway_mm }
+  spec offered = rules.cuts_for(wanted, gown)
 
-  // Each size is ranked if it can be made to fit, and refused if it can't.
+  claim terminates
+  claim succeeds == (rules.is_well_described(gown) and (length is none or gown.cuts.size > 0))
+
+  // Each size is ranked if it can be made to fit in some cut, and refused if it can't.
   claim if succeeds {
     is_permutation(
       result.ranked.map(quote => quote.size),
-      gown.chart.filter(size => rules.can_fit(rules.needs_of(bride, size), gown.seams)),
+      gown.chart.filter(size => rules.can_fit_in_some_cut(wanted, size, offered, gown.seams)),
     )
   }
 
   claim if succeeds {
     result.refused.map(refusal => refusal.size)
-      == gown.chart.filter(size => not rules.can_fit(rules.needs_of(bride, size), gown.seams))
+      == gown.chart.filter(size => not rules.can_fit_in_some_cut(wanted, size, offered, gown.seams))
   }
 
+  // The refusals give the figures for the cut that comes nearest.
   claim if succeeds {
-    every refusal in result.refused {
-      rules.explains_refusal(rules.needs_of(bride, refusal.size), gown.seams, refusal.shortfalls)
+    any at, cut in offered {
+      rules.is_nearest_cut(wanted, offered, gown.seams, at) and every refusal in result.refused {
+        needs = rules.needs_of(wanted, refusal.size, cut)
+        rules.explains_refusal(needs, cut, gown.seams, refusal.shortfalls)
+      }
     }
   }
 
@@ -78,16 +89,25 @@ export fn advise(
   claim if succeeds {
     every j in 0..result.ranked.size {
       every i in 0..j {
-        ranks_ahead(bride, gown.chart, result.ranked[i], result.ranked[j])
+        ranks_ahead(wanted, gown.chart, result.ranked[i], result.ranked[j])
       }
     }
   }
 
   claim if succeeds {
-    every quote in result.ranked { is_sound(bride, gown, workroom, quote) }
+    every quote in result.ranked {
+      offered.has(quote.cut) and is_sound(wanted, gown, workroom, quote)
+    }
   }
 
   if gown.find_mistake() is some(mistake) { fail mistake }
+
+  goal = Goal { girths: bride, length, leeway_mm: workroom.length_leeway_mm }
+  cuts: List<Cut?> = if length is none { [none] } else { gown.cuts.map(cut => some(cut)) }
+
+  // If any cut can reach her length, the nearest can.
+  nearest = cuts.find_min_by(cut => missed_mm(goal, cut, gown.seams)) else fail :no_cuts
+  in_reach = cuts.filter(cut => missed_mm(goal, cut, gown.seams) <= 0)
 
   var ranked = List<Quote>(), refused = List<Refusal>()
   for at, size in gown.chart {
@@ -96,21 +116,26 @@ export fn advise(
       every i in 0..j { appears_before(gown.chart, ranked[i].size, ranked[j].size) }
     }
 
-    shortfalls = find_shortfalls(size.differences(bride), gown.seams)
+    shortfalls = find_shortfalls(goal.differences(size, cuts[nearest]), cuts[nearest], gown.seams)
     if shortfalls.is_empty() {
-      ranked.push(make_quote(bride, size, gown, workroom, search_steps))
+      ranked.push(
+        best_of(
+          goal,
+          in_reach.map(cut => make_quote(goal, size, cut, gown, workroom, search_steps)),
+        )
+      )
     } else {
       refused.push(Refusal { size, shortfalls })
     }
   }
 
-  sort_best_first(edit ranked, bride, proof_only(gown.chart))
+  sort_best_first(edit ranked, goal, proof_only(gown.chart))
   Advice { ranked, refused }
 }
 
 // All that has to be true of a quote.
-spec fn is_sound(bride: Measurements, gown: Gown, workroom: Workroom, quote: Quote) -> Bool {
-  needs = rules.needs_of(bride, quote.size)
+spec fn is_sound(goal: Goal, gown: Gown, workroom: Workroom, quote: Quote) -> Bool {
+  needs = rules.needs_of(goal, quote.size, quote.cut)
   work = rules.work_of(quote.tasks)
   alterations = rules.alterations_of(work)
   rules.stays_within_fabric(gown.seams, alterations)
@@ -126,65 +151,88 @@ spec fn is_sound(bride: Measurements, gown: Gown, workroom: Workroom, quote: Quo
     and rules.pays_for_lace_once(gown, workroom, quote.tasks)
     and quote.price_cents == quote.tasks.sum(task => task.price_cents)
     and quote.size_surcharge_cents == quote.size.surcharge_cents
-    and quote.total_cents == quote.price_cents + quote.size_surcharge_cents
+    and quote.cut_surcharge_cents == (quote.cut?.surcharge_cents else 0)
+    and quote.total_cents
+      == quote.price_cents + quote.size_surcharge_cents + quote.cut_surcharge_cents
 }
 
-// The lower total wins. Then it's the fewer millimeters to change, the fewer to let out, and the
-// earlier place in the chart.
-spec fn ranks_ahead(bride: Measurements, chart: [ChartSize], a: Quote, b: Quote) -> Bool {
-  if a.total_cents != b.total_cents { return a.total_cents < b.total_cents }
+// This is above 0 if `a` is the better quote, and 0 if they tie. The lower total wins. Then it's
+// the fewer millimeters to change, and the fewer to let out or lengthen.
+spec fn lead_over(goal: Goal, a: Quote, b: Quote) -> Int {
+  if a.total_cents != b.total_cents { return b.total_cents - a.total_cents }
 
-  (first, second) = (rules.needs_of(bride, a.size), rules.needs_of(bride, b.size))
+  (first, second) = (rules.needs_of(goal, a.size, a.cut), rules.needs_of(goal, b.size, b.cut))
   more_change = rules.mm_to_change(second) - rules.mm_to_change(first)
-  if more_change != 0 { return more_change > 0 }
+  if more_change != 0 { return more_change }
 
-  more_let_out = rules.mm_to_let_out(second) - rules.mm_to_let_out(first)
-  if more_let_out != 0 { return more_let_out > 0 }
-
-  appears_before(chart, a.size, b.size)
+  rules.mm_to_let_out(second) - rules.mm_to_let_out(first)
 }
 
-// Of two sizes with the same total, the closer one ranks first. After that it's the one that's let
+// A tie between sizes goes to the earlier place in the chart.
+spec fn ranks_ahead(goal: Goal, chart: [ChartSize], a: Quote, b: Quote) -> Bool {
+  lead_over(goal, a, b) > 0 or lead_over(goal, a, b) == 0 and appears_before(chart, a.size, b.size)
+}
+
+// Of two quotes with the same total, the closer one ranks first. After that it's the one that's let
 // out less, since letting out can show the old stitching, and uses up what's spare.
-fn sort_best_first(edit quotes: List<Quote>, bride: Measurements, chart: ProofOnly<[ChartSize]>) {
+fn rank(goal: Goal, quote: Quote) -> (Int, Int, Int) {
+  Differences { bust, waist, hip, length } = goal.differences(quote.size, quote.cut)
+  distance = bust.abs() + waist.abs() + hip.abs() + length.abs()
+  let_out = max(bust, 0) + max(waist, 0) + max(hip, 0) + max(length, 0)
+  (quote.total_cents, distance, let_out)
+}
+
+fn sort_best_first(edit quotes: List<Quote>, goal: Goal, chart: ProofOnly<[ChartSize]>) {
   proved require every j in 0..quotes.size {
     every i in 0..j { appears_before(chart, quotes[i].size, quotes[j].size) }
   }
 
   claim is_permutation(quotes, old quotes)
   claim every j in 0..quotes.size {
-    every i in 0..j { ranks_ahead(bride, chart, quotes[i], quotes[j]) }
+    every i in 0..j { ranks_ahead(goal, chart, quotes[i], quotes[j]) }
   }
 
-  quotes.sort_by(quote => {
-    Differences { bust, waist, hip } = quote.size.differences(bride)
-    distance = bust.abs() + waist.abs() + hip.abs()
-    let_out = max(bust, 0) + max(waist, 0) + max(hip, 0)
-    (quote.total_cents, distance, let_out)
-  })
+  quotes.sort_by(quote => rank(goal, quote))
 }
 
-fn find_shortfalls(needs: Differences, seams: [Seam]) -> List<Shortfall> {
-  claim result.is_empty() == rules.can_fit(needs, seams)
-  claim rules.explains_refusal(needs, seams, result)
+// Picks among the quotes for one size's cuts. If any of their searches was cut short, that cut
+// might have cost less.
+fn best_of(goal: Goal, quotes: [Quote]) -> Quote {
+  best = quotes.min_by(quote => rank(goal, quote)) else panic("some cut is in reach")
+  Quote { ..best, is_cheapest: quotes.all(quote => quote.is_cheapest) }
+}
 
-  Level.all.filter_map(level => find_shortfall(seams, level, needs.at(level)))
+// Returns how far the seams fall short of bringing a cut to the bride's length, or 0 or less if
+// they can do it.
+fn missed_mm(goal: Goal, cut: Cut?, seams: [Seam]) -> Int {
+  claim result == rules.missed_mm(goal, cut, seams)
+
+  difference = goal.length_difference(cut)
+  difference.abs() - total_room(seams, :length, difference)
+}
+
+fn find_shortfalls(needs: Differences, cut: Cut?, seams: [Seam]) -> List<Shortfall> {
+  claim result.is_empty() == rules.can_fit(needs, seams)
+  claim rules.explains_refusal(needs, cut, seams, result)
+
+  Level.all.filter_map(level => find_shortfall(seams, level, needs.at(level), cut))
 }
 
 fn make_quote(
-  bride: Measurements,
+  goal: Goal,
   size: ChartSize,
+  cut: Cut?,
   gown: Gown,
   workroom: Workroom,
   search_steps: Size,
 ) -> Quote {
-  proved require rules.can_fit(rules.needs_of(bride, size), gown.seams)
-  claim result.size == size and is_sound(bride, gown, workroom, result)
+  proved require rules.can_fit(rules.needs_of(goal, size, cut), gown.seams)
+  claim result.size == size and result.cut == cut and is_sound(goal, gown, workroom, result)
 
-  needs = size.differences(bride)
+  needs = goal.differences(size, cut)
   choice = choose_sections(needs, gown, workroom, search_steps)
   alterations = fit(needs, gown.seams, choice.sections)
-  is_basted = Level.all.any(level => needs.at(level).abs() > workroom.baste_over_mm)
+  is_basted = [needs.bust, needs.waist, needs.hip].any(mm => mm.abs() > workroom.baste_over_mm)
   tasks = list_work(gown, alterations, is_basted).map(work => to_task(work, gown, workroom))
   prove rules.pays_for_lace_once(gown, workroom, tasks) by {
     prove every at, piece in gown.lace {
@@ -196,12 +244,15 @@ fn make_quote(
   }
 
   price_cents = tasks.sum(task => Int(task.price_cents))
+  cut_surcharge_cents = cut?.surcharge_cents else 0
   Quote {
     size,
+    cut,
     tasks,
     price_cents,
     size_surcharge_cents: size.surcharge_cents,
-    total_cents: price_cents + size.surcharge_cents,
+    cut_surcharge_cents,
+    total_cents: price_cents + size.surcharge_cents + cut_surcharge_cents,
     is_cheapest: choice.is_cheapest,
   }
 }

@@ -3,11 +3,13 @@
 import ./lace { Lace }
 import ./rules
 import ./seams { Seam }
-import ./sizes { ChartSize }
+import ./sizes { ChartSize, Cut }
 
-// One style of gown, from one maker. Its seams are the same in every size.
+// One style of gown, from one maker. Its seams are the same in every size and cut.
 pub data Gown {
   chart: List<ChartSize>,
+  // A gown without cuts can only be quoted for a bride who doesn't give her length.
+  cuts: List<Cut> = [],
   seams: List<Seam>,
   // Pieces are lifted in this order and replaced in reverse, so list one that lies on top first.
   lace: List<Lace>,
@@ -24,6 +26,10 @@ pub type BadGown =
   | repeated_lace(name: Text)
   // The piece wouldn't be charged for the seam that was meant.
   | unknown_seam(lace: Text, seam: Text)
+  // A quote wouldn't say which one to order.
+  | repeated_cut(name: Text)
+  // The bride gave her length, and there's nothing to compare it with.
+  | no_cuts
 
 BadGown is Shown {
   fn text(self) -> Text {
@@ -33,6 +39,8 @@ BadGown is Shown {
       :repeated_seam(name) => "two seams are named '{name}'"
       :repeated_lace(name) => "two pieces of lace are named '{name}'"
       :unknown_seam(piece, seam) => "the lace '{piece}' covers '{seam}', but no seam has that name"
+      :repeated_cut(name) => "two cuts are named '{name}'"
+      :no_cuts => "the bride's length is given, but the gown has no cuts"
     }
   }
 }
@@ -44,6 +52,7 @@ pub fn Gown.find_mistake(self) -> BadGown? {
 
   seam_names = @seams.map(seam => seam.name)
   if first_repeat(@chart.map(size => size.name)) is some(name) { return :repeated_size(name) }
+  if first_repeat(@cuts.map(cut => cut.name)) is some(name) { return :repeated_cut(name) }
   if first_repeat(seam_names) is some(name) { return :repeated_seam(name) }
   if first_repeat(@lace.map(piece => piece.name)) is some(name) { return :repeated_lace(name) }
 

@@ -17,6 +17,8 @@ pub data Workroom {
   // If the bust, waist or hip changes by more than this, the bride also tries the gown on while its
   // seams are only basted.
   baste_over_mm: Millimeters,
+  // A cut that's this close to the bride's length, or closer, isn't lengthened or shortened.
+  length_leeway_mm: Millimeters,
 }
 
 // Returns the price of some work, to the nearest cent. Half a cent rounds up.

@@ -8,15 +8,30 @@ import ./design { Gown }
 import ./labor { Minutes, Workroom }
 import ./lace { Lace }
 import ./seams { Seam, Section, Shortfall }
-import ./sizes { ChartSize, Differences, Level, Measurements }
+import ./sizes { ChartSize, Cut, Differences, Goal, Level }
 import ./tasks { Fitting, Task, Work }
 
-pub spec fn needs_of(bride: Measurements, size: ChartSize) -> Differences {
+pub spec fn needs_of(goal: Goal, size: ChartSize, cut: Cut?) -> Differences {
   Differences {
-    bust: Int(bride.bust) - size.fits.bust,
-    waist: Int(bride.waist) - size.fits.waist,
-    hip: Int(bride.hip) - size.fits.hip,
+    bust: Int(goal.girths.bust) - size.fits.bust,
+    waist: Int(goal.girths.waist) - size.fits.waist,
+    hip: Int(goal.girths.hip) - size.fits.hip,
+    length: needed_length_mm(goal, cut),
   }
+}
+
+pub spec fn needed_length_mm(goal: Goal, cut: Cut?) -> Int {
+  if goal.length is some(length) and cut is some(chosen) {
+    is_near = Int(length) - goal.leeway_mm <= chosen.fits_mm <= Int(length) + goal.leeway_mm
+    if not is_near { return Int(length) - chosen.fits_mm }
+  }
+
+  0
+}
+
+// The choices of cut. If the bride gives no length, the only one is to have none.
+pub spec fn cuts_for(goal: Goal, gown: Gown) -> [Cut?] {
+  if goal.length is none { [none] } else { gown.cuts.map(cut => some(cut)) }
 }
 
 pub spec fn needed_mm(needs: Differences, level: Level) -> Int {
@@ -24,6 +39,7 @@ pub spec fn needed_mm(needs: Differences, level: Level) -> Int {
     :bust => needs.bust
     :waist => needs.waist
     :hip => needs.hip
+    :length => needs.length
   }
 }
 
@@ -41,6 +57,7 @@ pub spec fn section_at(seam: Seam, level: Level) -> Section? {
     :bust => seam.bust
     :waist => seam.waist
     :hip => seam.hip
+    :length => none
   }
 }
 
@@ -190,6 +207,26 @@ pub spec fn can_fit(needs: Differences, seams: [Seam]) -> Bool {
   can_reach(seams, :bust, needed_mm(needs, :bust))
     and can_reach(seams, :waist, needed_mm(needs, :waist))
     and can_reach(seams, :hip, needed_mm(needs, :hip))
+    and can_reach(seams, :length, needed_mm(needs, :length))
+}
+
+pub spec fn can_fit_in_some_cut(goal: Goal, size: ChartSize, cuts: [Cut?], seams: [Seam]) -> Bool {
+  any cut in cuts { can_fit(needs_of(goal, size, cut), seams) }
+}
+
+// How far the seams fall short of bringing a cut to the bride's length. It's 0 or less if they
+// don't.
+pub spec fn missed_mm(goal: Goal, cut: Cut?, seams: [Seam]) -> Int {
+  needed = needed_length_mm(goal, cut)
+  max(needed, -needed) - seams.sum(seam => reach_mm(seam, :length, needed))
+}
+
+// No cut misses by less than the one at `at`, and each earlier one misses by more.
+pub spec fn is_nearest_cut(goal: Goal, cuts: [Cut?], seams: [Seam], at: Int) -> Bool {
+  0 <= at < cuts.size and every i, cut in cuts {
+    more = missed_mm(goal, cut, seams) - missed_mm(goal, cuts[at], seams)
+    more > 0 or more == 0 and i >= at
+  }
 }
 
 pub spec fn chosen_reach(seams: [Seam], chosen: [(Size, Level)], level: Level, needed: Int) -> Int {
@@ -218,22 +255,33 @@ pub spec fn needs_every_section(
   }
 }
 
-pub spec fn is_true_shortfall(seams: [Seam], needed: Int, shortfall: Shortfall) -> Bool {
+pub spec fn is_true_shortfall(seams: [Seam], needed: Int, cut: Cut?, shortfall: Shortfall) -> Bool {
   shortfall.needed_mm == needed
+    and shortfall.cut == (if shortfall.level == :length { cut?.name } else { none })
     and shortfall.available_mm == seams.sum(seam => reach_mm(seam, shortfall.level, needed))
 }
 
 // There's one shortfall, with the right figures, for each level that the seams can't reach.
-pub spec fn explains_refusal(needs: Differences, seams: [Seam], shortfalls: [Shortfall]) -> Bool {
+pub spec fn explains_refusal(
+  needs: Differences,
+  cut: Cut?,
+  seams: [Seam],
+  shortfalls: [Shortfall],
+) -> Bool {
   shortfalls.map(each => each.level)
       == Level.all.filter(level => not can_reach(seams, level, needed_mm(needs, level)))
-    and every each in shortfalls { is_true_shortfall(seams, needed_mm(needs, each.level), each) }
+    and every each in shortfalls {
+      is_true_shortfall(seams, needed_mm(needs, each.level), cut, each)
+    }
 }
 
 pub spec fn is_well_described(gown: Gown) -> Bool {
   gown.chart.size > 0
     and (every j in 0..gown.chart.size {
       every i in 0..j { gown.chart[i].name != gown.chart[j].name }
+    })
+    and (every j in 0..gown.cuts.size {
+      every i in 0..j { gown.cuts[i].name != gown.cuts[j].name }
     })
     and (every j in 0..gown.seams.size {
       every i in 0..j { gown.seams[i].name != gown.seams[j].name }
@@ -304,10 +352,8 @@ pub spec fn fittings(work: [Work], kind: Fitting) -> Int {
 }
 
 pub spec fn needs_basting(needs: Differences, workroom: Workroom) -> Bool {
-  any level: Level {
-    needed_mm(needs, level) > workroom.baste_over_mm
-      or -needed_mm(needs, level) > workroom.baste_over_mm
-  }
+  max(needs.bust, max(needs.waist, needs.hip)) > workroom.baste_over_mm
+    or -min(needs.bust, min(needs.waist, needs.hip)) > workroom.baste_over_mm
 }
 
 // There's one final fitting, one to pin any alterations, and one more if they're basted.

@@ -1,12 +1,16 @@
-// A bride's measurements, and the sizes that they're compared with.
+// A bride's measurements, and the sizes and cuts that they're compared with.
 
-// A height at which both the bride and the gown are measured.
-pub type Level = bust | waist | hip
+// Where both the bride and the gown are measured: around the body at one of three heights, or along
+// it.
+pub type Level = bust | waist | hip | length
 
 pub type Millimeters = u16
 
 // A measurement around the body. A zero is rejected, since it means that nobody took it.
 pub type Girth = Millimeters where it > 0
+
+// A measurement from the throat to the floor, in the bride's shoes. A zero is rejected here too.
+pub type Length = Millimeters where it > 0
 
 pub data Measurements { bust: Girth, waist: Girth, hip: Girth }
 
@@ -21,24 +25,45 @@ pub data ChartSize {
   surcharge_cents: Surcharge = 0,
 }
 
+// A length that the maker offers in every size, such as Petite or Tall.
+pub data Cut {
+  name: Text,
+  // The bride's length that this cut fits with no alterations.
+  fits_mm: Length,
+  surcharge_cents: Surcharge = 0,
+}
+
 // How much a size has to grow at one level. It's negative if the size has to shrink.
 pub type Difference = Int where -65_535 <= it <= 65_535
 
 // All that the alterations have to make up.
-pub data Differences { bust: Difference, waist: Difference, hip: Difference }
+pub data Differences { bust: Difference, waist: Difference, hip: Difference, length: Difference }
 
 pub fn Differences.at(self, level: Level) -> Difference {
   match level {
     :bust => @bust
     :waist => @waist
     :hip => @hip
+    :length => @length
   }
 }
 
-pub fn ChartSize.differences(self, bride: Measurements) -> Differences {
+// What the finished gown has to fit.
+pub data Goal { girths: Measurements, length: Length?, leeway_mm: Millimeters }
+
+pub fn Goal.differences(self, size: ChartSize, cut: Cut?) -> Differences {
   Differences {
-    bust: Int(bride.bust) - @fits.bust,
-    waist: Int(bride.waist) - @fits.waist,
-    hip: Int(bride.hip) - @fits.hip,
+    bust: Int(@girths.bust) - size.fits.bust,
+    waist: Int(@girths.waist) - size.fits.waist,
+    hip: Int(@girths.hip) - size.fits.hip,
+    length: @length_difference(cut),
   }
+}
+
+// The length is left alone if the bride didn't give hers, or if the cut is within the leeway.
+pub fn Goal.length_difference(self, cut: Cut?) -> Difference {
+  length = @length else return 0
+  fits_mm = cut?.fits_mm else return 0
+  difference = Int(length) - fits_mm
+  if difference.abs() <= @leeway_mm { 0 } else { difference }
 }

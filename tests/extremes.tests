@@ -38,6 +38,7 @@ test "the largest number in every field overflows nothing" {
     fitting_rate: rate,
     fitting_minutes: most,
     baste_over_mm: most,
+    length_leeway_mm: most,
   }
 
   quote = advise(body(most, 1, most), gown, dearest).ranked[0]

@@ -1,7 +1,7 @@
 import /gown { Advice, advise }
 import /src/design { BadGown, Gown }
 import /src/seams { Seam }
-import ./samples { body, lace_over, one_size, seam, workroom }
+import ./samples { body, cut, lace_over, one_size, seam, workroom }
 
 fn try_on(gown: Gown) -> Advice { advise(body(900, 700, 1000), gown, workroom) }
 
@@ -9,6 +9,15 @@ test "a chart needs sizes, with different names" {
   gown = one_size([])
   expect try_on(Gown { ..gown, chart: [] }) fails :empty_chart
   expect try_on(Gown { ..gown, chart: gown.chart + gown.chart }) fails :repeated_size("10")
+}
+
+test "two cuts can't have one name, even if the bride gives no length" {
+  cuts = [cut("Petite", 1400), cut("Tall", 1560), cut("Tall", 1600)]
+  expect try_on(Gown { ..one_size([]), cuts }) fails :repeated_cut("Tall")
+}
+
+test "a bride's length needs cuts to compare it with" {
+  expect advise(body(900, 700, 1000), one_size([]), workroom, length: 1450) fails :no_cuts
 }
 
 test "a seam can't be listed twice" {
@@ -37,6 +46,8 @@ test "each mistake is put in words" {
     :repeated_seam("back"),
     :repeated_lace("sash"),
     :unknown_seam("sash", "Back"),
+    :repeated_cut("Tall"),
+    :no_cuts,
   ]
 
   expect mistakes.map(mistake => "{mistake}") == [
@@ -45,6 +56,8 @@ test "each mistake is put in words" {
     "two seams are named 'back'",
     "two pieces of lace are named 'sash'",
     "the lace 'sash' covers 'Back', but no seam has that name",
+    "two cuts are named 'Tall'",
+    "the bride's length is given, but the gown has no cuts",
   ]
 }
 

@@ -80,6 +80,7 @@ fn random_order(seed: u64, scale: Scale) -> Order {
     fitting_rate: u32(rng.below(scale.rate)),
     fitting_minutes: u16(rng.below(scale.minutes)),
     baste_over_mm: u16(rng.below(scale.fabric + 1)),
+    length_leeway_mm: 0,
   }
 
   Order { bride: random_body(edit rng, scale), gown, workroom }
@@ -113,6 +114,7 @@ fn Order.needed(self, size: ChartSize, level: Level) -> Int {
     :bust => Int(@bride.bust) - size.fits.bust
     :waist => Int(@bride.waist) - size.fits.waist
     :hip => Int(@bride.hip) - size.fits.hip
+    :length => 0
   }
 }
 
@@ -150,7 +152,7 @@ fn cents(minutes: Int, rate: Int) -> Int {
 }
 
 fn Order.price(self, size: ChartSize, spots: [Spot]) -> Int {
-  Workroom { sewing_rate, lace_rate, fitting_rate, fitting_minutes, baste_over_mm } = @workroom
+  Workroom { sewing_rate, lace_rate, fitting_rate, fitting_minutes, baste_over_mm, .. } = @workroom
   var fittings = if spots.is_empty() { 1 } else { 2 }
   if Level.all.any(level => @needed(size, level).abs() > baste_over_mm) { fittings += 1 }
 
@@ -207,7 +209,7 @@ fn Order.wording(self, size: ChartSize, work: Work) -> Text {
 
 // Does the quote's tasks one by one, as the workroom would, and expects each to be possible.
 fn Order.sew(self, quote: Quote) {
-  var lifted = Set<Size>(), open = Set<Size>(), altered = List<Spot>(), added = [0; 3]
+  var lifted = Set<Size>(), open = Set<Size>(), altered = List<Spot>(), added = [0; 4]
   for task in quote.tasks {
     match task.work {
       :fitting(:pinning) | :fitting(:final) => { expect lifted.is_empty() and open.is_empty() }

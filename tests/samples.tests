@@ -6,7 +6,7 @@ import /src/design { Gown }
 import /src/labor { Workroom }
 import /src/lace { Lace, Place }
 import /src/seams { Seam, Section }
-import /src/sizes { ChartSize, Girth, Level, Measurements, Millimeters }
+import /src/sizes { ChartSize, Cut, Girth, Length, Level, Measurements, Millimeters, Surcharge }
 
 // A minute of sewing costs $1, a minute of lace work costs $2, and a fitting costs $15.
 pub const workroom = Workroom {
@@ -15,6 +15,7 @@ pub const workroom = Workroom {
   fitting_rate: 3000,
   fitting_minutes: 30,
   baste_over_mm: 20,
+  length_leeway_mm: 10,
 }
 
 pub fn body(bust: Girth, waist: Girth, hip: Girth) -> Measurements {
@@ -43,6 +44,10 @@ pub fn lace_over(name: Str, places: List<(Text, Level)>) -> Lace {
 // Returns a gown that's only made in one size, which fits a body of 900, 700 and 1000 mm.
 pub fn one_size(seams: List<Seam>, pieces: List<Lace> = []) -> Gown {
   Gown { chart: [ChartSize { name: "10", fits: body(900, 700, 1000) }], seams, lace: pieces }
+}
+
+pub fn cut(name: Str, fits_mm: Length, surcharge_cents: Surcharge = 0) -> Cut {
+  Cut { name, fits_mm, surcharge_cents }
 }
 
 pub fn alterations_in(quote: Quote) -> List<Alteration> {

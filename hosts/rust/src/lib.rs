@@ -1,6 +1,6 @@
 //! The part of a workroom's order program that asks the library which size to order.
 use stet_gown::{
-    Advice, ChartSize, Gown, Lace, Level, Measurements, Place, Quote, Seam, Section, Workroom,
+    Advice, ChartSize, Cut, Gown, Lace, Level, Measurements, Place, Quote, Seam, Section, Workroom,
 };
 
 pub const WORKROOM: Workroom = Workroom {
@@ -9,6 +9,7 @@ pub const WORKROOM: Workroom = Workroom {
     fitting_rate: 4000,
     fitting_minutes: 45,
     baste_over_mm: 25,
+    length_leeway_mm: 10,
 };
 
 /// Returns a fitted gown. A real order program would read this from its own records.
@@ -18,6 +19,8 @@ pub fn sample_gown() -> Gown {
         fits: Measurements { bust, waist, hip },
         surcharge_cents: 0,
     };
+    let cut =
+        |name: &str, fits_mm, surcharge_cents| Cut { name: name.into(), fits_mm, surcharge_cents };
     let section = |spare_mm, take_in_limit_mm, alter_minutes| {
         Some(Section { spare_mm, take_in_limit_mm: Some(take_in_limit_mm), alter_minutes })
     };
@@ -31,6 +34,7 @@ pub fn sample_gown() -> Gown {
             size("14", 980, 780, 1060),
             size("16", 1030, 830, 1110),
         ],
+        cuts: vec![cut("Petite", 1400, 5000), cut("Standard", 1480, 0), cut("Tall", 1560, 15000)],
         seams: vec![
             Seam {
                 name: "side".into(),

@@ -14,7 +14,7 @@ fn run(args: &[OsString]) -> Result<(), Box<dyn Error>> {
     };
 
     let bride = Measurements { bust: read(bust)?, waist: read(waist)?, hip: read(hip)? };
-    let advice = advise(&bride, &sample_gown(), &WORKROOM, DEFAULT_SEARCH_STEPS)?;
+    let advice = advise(&bride, &sample_gown(), &WORKROOM, DEFAULT_SEARCH_STEPS, None)?;
     writeln!(io::stdout(), "{}", report(&advice))?;
     Ok(())
 }

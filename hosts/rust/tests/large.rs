@@ -56,13 +56,13 @@ fn paneled_gown(pairs: usize, pieces: usize, variety: u16) -> Gown {
             replace_minutes: about(30),
         })
         .collect();
-    Gown { chart: chart.collect(), seams, lace }
+    Gown { chart: chart.collect(), cuts: vec![], seams, lace }
 }
 
 #[test]
 fn every_size_of_a_gown_with_sixteen_seams_gets_its_lowest_price() {
     for gown in [paneled_gown(8, 30, 10), paneled_gown(8, 0, 1)] {
-        let advice = advise(&BRIDE, &gown, &WORKROOM, DEFAULT_SEARCH_STEPS).unwrap();
+        let advice = advise(&BRIDE, &gown, &WORKROOM, DEFAULT_SEARCH_STEPS, None).unwrap();
         assert!(advice.ranked.len() >= 7);
         assert!(advice.ranked.iter().all(|quote| quote.is_cheapest));
     }
@@ -71,7 +71,8 @@ fn every_size_of_a_gown_with_sixteen_seams_gets_its_lowest_price() {
 #[test]
 fn a_gown_too_large_to_search_still_gets_quotes_that_fit() {
     let advice =
-        advise(&BRIDE, &paneled_gown(1000, 3000, 10), &WORKROOM, DEFAULT_SEARCH_STEPS).unwrap();
+        advise(&BRIDE, &paneled_gown(1000, 3000, 10), &WORKROOM, DEFAULT_SEARCH_STEPS, None)
+            .unwrap();
     assert_eq!(advice.ranked.len(), 20);
     assert!(advice.ranked.iter().any(|quote| !quote.is_cheapest));
     for quote in &advice.ranked {

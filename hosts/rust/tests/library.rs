@@ -6,14 +6,14 @@ const BRIDE: Measurements = Measurements { bust: 915, waist: 735, hip: 1005 };
 
 #[test]
 fn a_size_without_enough_spare_fabric_is_refused() {
-    let advice = advise(&BRIDE, &sample_gown(), &WORKROOM, DEFAULT_SEARCH_STEPS).unwrap();
+    let advice = advise(&BRIDE, &sample_gown(), &WORKROOM, DEFAULT_SEARCH_STEPS, None).unwrap();
     assert_eq!(advice.refused[0].size.name, "8");
     assert_eq!(
         advice.refused[0].shortfalls,
         [
-            Shortfall { level: Level::Bust, needed_mm: 50, available_mm: 46 },
-            Shortfall { level: Level::Waist, needed_mm: 75, available_mm: 46 },
-            Shortfall { level: Level::Hip, needed_mm: 65, available_mm: 40 },
+            Shortfall { level: Level::Bust, cut: None, needed_mm: 50, available_mm: 46 },
+            Shortfall { level: Level::Waist, cut: None, needed_mm: 75, available_mm: 46 },
+            Shortfall { level: Level::Hip, cut: None, needed_mm: 65, available_mm: 40 },
         ]
     );
 }
@@ -25,6 +25,7 @@ fn a_measurement_of_zero_is_rejected() {
         &sample_gown(),
         &WORKROOM,
         DEFAULT_SEARCH_STEPS,
+        None,
     );
     assert!(matches!(result, Err(stet::Error::Call(_))));
 }
@@ -33,7 +34,7 @@ fn a_measurement_of_zero_is_rejected() {
 fn a_mistake_in_the_gown_arrives_as_its_own_type() {
     let mut gown = sample_gown();
     gown.lace[1].covers[0].seam = "sied".into();
-    let error = advise(&BRIDE, &gown, &WORKROOM, DEFAULT_SEARCH_STEPS).unwrap_err();
+    let error = advise(&BRIDE, &gown, &WORKROOM, DEFAULT_SEARCH_STEPS, None).unwrap_err();
     assert!(matches!(error, stet::Error::Failed(BadGown::UnknownSeam { .. })));
     assert_eq!(error.to_string(), "the lace 'skirt' covers 'sied', but no seam has that name");
 }

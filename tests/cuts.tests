@@ -1,0 +1,56 @@
+import /gown { Advice, advise }
+import /src/design { Gown }
+import /src/seams { Seam }
+import /src/sizes { Cut, Length }
+import ./samples { body, cut, one_size, ticket, workroom }
+
+// Advises a bride whose girths need no change. The leeway is 10 mm.
+fn advice_for(length: Length?, cuts: List<Cut>, seams: List<Seam> = []) -> Advice {
+  advise(body(900, 700, 1000), Gown { ..one_size(seams), cuts }, workroom, length: length)
+}
+
+fn cut_chosen(length: Length, cuts: List<Cut>, seams: List<Seam> = []) -> Text? {
+  advice_for(length, cuts, seams).ranked[0].cut?.name
+}
+
+fn reasons(advice: Advice) -> List<Text> {
+  advice.refused.flat_map(refusal => refusal.shortfalls).map(shortfall => "{shortfall}")
+}
+
+test "a cut within the leeway is left alone, and its surcharge is charged" {
+  quote = advice_for(each(1550, 1560, 1570), [cut("Short", 1400), cut("Tall", 1560, 700)]).ranked[0]
+  expect quote.cut == cut("Tall", 1560, 700)
+  expect ticket(quote) == ["Fitting: try the finished gown = 1500"]
+  expect (quote.price_cents, quote.cut_surcharge_cents, quote.total_cents) == (1500, 700, 2200)
+}
+
+test "with no length, no cut is chosen or charged" {
+  quote = advice_for(none, [cut("Tall", 1560, 700)]).ranked[0]
+  expect quote.cut is none and quote.cut_surcharge_cents == 0 and quote.total_cents == 1500
+}
+
+test "of two cuts within the leeway, the cheaper wins, and then the earlier and not the nearer" {
+  expect cut_chosen(1500, [cut("A", 1500, 1), cut("B", 1510)]) == "B"
+  expect cut_chosen(1500, [cut("A", 1490), cut("B", 1500)]) == "A"
+}
+
+test "a millimeter past the leeway, the whole difference has to be made up" {
+  expect reasons(advice_for(1571, [cut("Tall", 1560)]))
+    == ["the Tall cut would have to be lengthened by 11 mm, and the seams allow 0 mm"]
+  expect reasons(advice_for(1549, [cut("Tall", 1560)]))
+    == ["the Tall cut would have to be shortened by 11 mm, and the seams allow 0 mm"]
+}
+
+test "a refusal gives the cut that misses by the least, and the earlier of two" {
+  cuts: List<Cut> = [cut("A", 1400), cut("B", 1520), cut("C", 1480)]
+  expect advice_for(1500, cuts).refused[0].shortfalls.map(each => each.cut) == ["B"]
+  expect advice_for(1499, cuts).refused[0].shortfalls.map(each => each.cut) == ["C"]
+}
+
+test "a refusal gives the length after the girths, and only if no cut can reach it" {
+  gown = Gown { ..one_size([]), cuts: [cut("Short", 1400), cut("Tall", 1560)] }
+  hip = "the hip would have to be let out by 1 mm, and the seams allow 0 mm"
+  expect reasons(advise(body(900, 700, 1001), gown, workroom, length: 1560)) == [hip]
+  expect reasons(advise(body(900, 700, 1001), gown, workroom, length: 1600))
+    == [hip, "the Tall cut would have to be lengthened by 40 mm, and the seams allow 0 mm"]
+}
