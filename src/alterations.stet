@@ -4,8 +4,8 @@ import ./rules
 import ./seams { Room, Seam }
 import ./sizes { Difference, Differences, Level }
 
-// What an alteration adds to the gown's girth. A seam that's let out has a positive amount, and one
-// that's taken in has a negative amount.
+// What an alteration adds to the gown's girth or length. A seam that's let out or lengthened has a
+// positive amount, and one that's taken in or shortened has a negative amount.
 pub type Change = single(mm: Int) | pair(left_mm: Int, right_mm: Int)
 
 // A change to one section of a seam.
@@ -23,7 +23,7 @@ pub fn Change.total_mm(self) -> Int {
   }
 }
 
-// Returns the alterations that make up `needs`, from the top down.
+// Returns the alterations that make up `needs`, from the top down and then the length.
 pub fn fit(needs: Differences, seams: [Seam], chosen: [(Size, Level)]) -> List<Alteration> {
   proved require rules.has_enough_room(needs, seams, chosen)
   proved require rules.needs_every_section(needs, seams, chosen)
@@ -32,11 +32,13 @@ pub fn fit(needs: Differences, seams: [Seam], chosen: [(Size, Level)]) -> List<A
   claim rules.wastes_no_work(needs, result)
   claim rules.needs_every_alteration(needs, seams, result)
   claim rules.shares_in_proportion(needs, seams, result)
+  claim rules.has_length_last(result)
 
   bust = share_out(seams, chosen, :bust, needs.at(:bust))
   waist = share_out(seams, chosen, :waist, needs.at(:waist))
   hip = share_out(seams, chosen, :hip, needs.at(:hip))
-  bust + waist + hip
+  length = share_out(seams, chosen, :length, needs.at(:length))
+  bust + waist + hip + length
 }
 
 // Makes up the difference at one level.

@@ -8,6 +8,7 @@ import ./sizes { Level }
 pub data Place {
   // The seam's name.
   seam: Text,
+  // A length seam has only one section, so lace that names it covers it whatever this says.
   level: Level,
 }
 
@@ -21,5 +22,5 @@ pub data Lace {
 }
 
 pub fn Lace.lies_over(self, seam: Seam, level: Level) -> Bool {
-  @covers.any(place => place.level == level and place.seam == seam.name)
+  @covers.any(place => (place.level == level or level == :length) and place.seam == seam.name)
 }

@@ -57,7 +57,7 @@ pub spec fn section_at(seam: Seam, level: Level) -> Section? {
     :bust => seam.bust
     :waist => seam.waist
     :hip => seam.hip
-    :length => none
+    :length => seam.length
   }
 }
 
@@ -320,7 +320,9 @@ pub spec fn closings(work: [Work], at: Int) -> Int {
 
 pub spec fn lies_beneath(seams: [Seam], alteration: Alteration, piece: Lace) -> Bool {
   seam = seams.get(alteration.seam) else return false
-  any place in piece.covers { place.seam == seam.name and place.level == alteration.level }
+  any place in piece.covers {
+    place.seam == seam.name and (seam.length is not none or place.level == alteration.level)
+  }
 }
 
 pub spec fn lifts_needed(seams: [Seam], alterations: [Alteration], piece: Lace) -> Int {
@@ -356,10 +358,14 @@ pub spec fn needs_basting(needs: Differences, workroom: Workroom) -> Bool {
     or -min(needs.bust, min(needs.waist, needs.hip)) > workroom.baste_over_mm
 }
 
-// There's one final fitting, one to pin any alterations, and one more if they're basted.
+// There's one final fitting, one to pin any alterations, one more if they're basted, and one to
+// mark the length if both it and a girth are altered.
 pub spec fn has_its_fittings(alterations: [Alteration], is_basted: Bool, work: [Work]) -> Bool {
+  is_marked = (any each in alterations { each.level != :length })
+    and any each in alterations { each.level == :length }
   fittings(work, :pinning) == (if alterations.size > 0 { 1 } else { 0 })
     and fittings(work, :basted) == (if is_basted { 1 } else { 0 })
+    and fittings(work, :marking) == (if is_marked { 1 } else { 0 })
     and fittings(work, :final) == 1
 }
 
@@ -420,29 +426,40 @@ pub spec fn pays_for_lace_once(gown: Gown, workroom: Workroom, tasks: [Task]) ->
   }
 }
 
-pub spec fn stage(work: Work) -> Int {
+pub spec fn is_length_seam(seams: [Seam], at: Int) -> Bool { seams.get(at)?.length is not none }
+
+pub spec fn has_length_last(alterations: [Alteration]) -> Bool {
+  every j in 0..alterations.size {
+    every i in 0..j {
+      alterations[i].level != :length or alterations[j].level == :length
+    }
+  }
+}
+
+pub spec fn stage(seams: [Seam], work: Work) -> Int {
   match work {
     :fitting(:pinning) => 1
     :lift_lace(_) => 2
-    :open_seam(_) => 3
-    :alter(_) => 4
+    :open_seam(at) => if is_length_seam(seams, at) { 8 } else { 3 }
+    :alter(alteration) => if alteration.level == :length { 9 } else { 4 }
     :fitting(:basted) => 5
-    :close_seam(_) => 6
-    :replace_lace(_) => 7
-    :fitting(:final) => 8
+    :close_seam(at) => if is_length_seam(seams, at) { 10 } else { 6 }
+    :fitting(:marking) => 7
+    :replace_lace(_) => 11
+    :fitting(:final) => 12
   }
 }
 
 // Lace that's listed first lies on top, so it comes off first and goes back last.
-pub spec fn may_precede(first: Work, second: Work) -> Bool {
+pub spec fn may_precede(seams: [Seam], first: Work, second: Work) -> Bool {
   if first is :lift_lace(upper) and second is :lift_lace(lower) { return upper < lower }
   if first is :replace_lace(lower) and second is :replace_lace(upper) { return upper < lower }
-  stage(first) <= stage(second)
+  stage(seams, first) <= stage(seams, second)
 }
 
-pub spec fn is_in_order(work: [Work]) -> Bool {
+pub spec fn is_in_order(seams: [Seam], work: [Work]) -> Bool {
   every j in 0..work.size {
-    every i in 0..j { may_precede(work[i], work[j]) }
+    every i in 0..j { may_precede(seams, work[i], work[j]) }
   }
 }
 

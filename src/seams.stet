@@ -5,17 +5,19 @@ import ./rules
 import ./sizes { Cut, Difference, Level, Millimeters }
 
 // The part of a seam that crosses the bust, the waist or the hip. Its amounts are changes to the
-// gown's girth, so 10 mm to spare on both sides of the stitching is a `spare_mm` of 20.
+// gown's girth, so 10 mm to spare on both sides of the stitching is a `spare_mm` of 20. A length
+// seam is all one section, whose amounts are changes to the gown's length.
 pub data Section {
-  // The most that this section can be let out.
+  // The most that this section can be let out or lengthened.
   spare_mm: Millimeters,
-  // The most that it can be taken in without spoiling the gown, if there's a limit.
+  // The most that it can be taken in or shortened without spoiling the gown, if there's a limit.
   take_in_limit_mm: Millimeters?,
   // How long it takes to move the stitching here by any amount, once the seam is open.
   alter_minutes: Minutes,
 }
 
-// A seam, or a pair of them. It has a section at each level where it can be altered.
+// A seam, or a pair of them. It has a section at each level where it can be altered. A
+// length seam, such as a hem, has only `length`.
 pub data Seam {
   name: Text,
   // Whether this stands for a left and a right seam, which are always altered together. A section's
@@ -28,14 +30,17 @@ pub data Seam {
   bust: Section?,
   waist: Section?,
   hip: Section?,
+  length: Section? = none,
 }
+  where length is none or not is_pair and bust is none and waist is none and hip is none,
+    "a length seam can't be a pair, or change a girth"
 
 pub fn Seam.at(self, level: Level) -> Section? {
   match level {
     :bust => @bust
     :waist => @waist
     :hip => @hip
-    :length => none
+    :length => @length
   }
 }
 

@@ -5,9 +5,9 @@ import ./design { Gown }
 import ./labor { HourlyRate, Minutes, Workroom, price }
 import ./rules
 
-// The bride comes in to have the changes pinned, to try them while they're only basted, and to try
-// the finished gown.
-pub type Fitting = pinning | basted | final
+// The bride comes in to have the changes pinned, to try them while they're only basted, to have the
+// length marked once the girths are done, and to try the finished gown.
+pub type Fitting = pinning | basted | marking | final
 
 // What a task does. A `seam` is a position in the gown's `seams`, and a `piece` in its `lace`.
 pub type Work =
@@ -28,68 +28,38 @@ pub data Task {
 
 // Returns the alterations with all the work that they cause, in the order that it's done.
 pub fn list_work(gown: Gown, alterations: [Alteration], is_basted: Bool) -> List<Work> {
+  proved require rules.stays_within_fabric(gown.seams, alterations)
+  proved require rules.has_length_last(alterations)
   claim rules.alterations_of(result) == alterations
   claim rules.charges_lace_once(gown, alterations, result)
   claim rules.opens_seams_once(gown, alterations, result)
   claim rules.has_its_fittings(alterations, is_basted, result)
-  claim rules.is_in_order(result)
+  claim rules.is_in_order(gown.seams, result)
 
   pieces = lace_to_lift(gown, alterations)
-  seams = seams_to_open(gown, alterations)
+  girth_count = alterations.find_where(each => each.level == :length) else alterations.size
+  (girth, length) = (alterations[..girth_count], alterations[girth_count..])
 
-  before = preparation(pieces, seams, is_pinned: not alterations.is_empty())
-  after = finishing(pieces, seams, is_basted)
-  altering = alterations.map(alteration => Work.alter(alteration))
-
-  spec work = before + altering + after
-  proof rules.alterations_of_middle(before, alterations, after)
-  proof rules.fittings_of_middle(before, alterations, after)
-  prove every at: Int {
-    rules.lifts(work, at) == rules.lifts(before, at)
-      and rules.openings(work, at) == rules.openings(before, at)
-      and rules.closings(work, at) == rules.closings(after, at)
-      and rules.replacements(work, at) == rules.replacements(after, at)
-  } by {
-    rules.counts_of_middle(before, alterations, after, at)
-  }
-
-  before + altering + after
-}
-
-fn preparation(pieces: [Size], seams: [Size], is_pinned: Bool) -> List<Work> {
-  proved require rules.is_rising(pieces)
-  claim rules.is_in_order(result) and every each in result { rules.stage(each) < 4 }
-  claim rules.fittings(result, :pinning) == if is_pinned { 1 } else { 0 }
-  claim every at: Int { rules.lifts(result, at) == pieces.count(each => each == at) }
-  claim every at: Int {
-    rules.openings(result, at) == seams.count(each => each == at)
-  }
-
+  // A hem can only be marked once the bodice sits right. With no girth to alter, it's marked at the
+  // pinning.
   var work = List<Work>()
-  if is_pinned { work.push(:fitting(:pinning)) }
+  if not alterations.is_empty() { work.push(:fitting(:pinning)) }
   work += pieces.map(at => Work.lift_lace(at))
-  work += seams.map(at => Work.open_seam(at))
+  work += sewing(gown, girth, is_basted)
+  if not girth.is_empty() and not length.is_empty() { work.push(:fitting(:marking)) }
+  work += sewing(gown, length, is_basted: false)
+  work += pieces.reversed().map(at => Work.replace_lace(at))
+  work.push(:fitting(:final))
   work
 }
 
-fn finishing(pieces: [Size], seams: [Size], is_basted: Bool) -> List<Work> {
-  proved require rules.is_rising(pieces)
-  claim rules.is_in_order(result) and every each in result { rules.stage(each) > 4 }
-  claim rules.fittings(result, :basted) == if is_basted { 1 } else { 0 }
-  claim rules.fittings(result, :final) == 1
-  claim every at: Int {
-    rules.closings(result, at) == seams.count(each => each == at)
-  }
-
-  claim every at: Int {
-    rules.replacements(result, at) == pieces.count(each => each == at)
-  }
-
-  var work = List<Work>()
+// Opens the seams that some alterations need, makes those, and closes the seams again.
+fn sewing(gown: Gown, alterations: [Alteration], is_basted: Bool) -> List<Work> {
+  seams = seams_to_open(gown, alterations)
+  var work = seams.map(at => Work.open_seam(at))
+  work += alterations.map(alteration => Work.alter(alteration))
   if is_basted { work.push(:fitting(:basted)) }
   work += seams.map(at => Work.close_seam(at))
-  work += pieces.reversed().map(at => Work.replace_lace(at))
-  work.push(:fitting(:final))
   work
 }
 
@@ -159,11 +129,16 @@ fn describe(work: Work, gown: Gown) -> Text {
   match work {
     :fitting(:pinning) => "Fitting: pin the changes"
     :fitting(:basted) => "Fitting: try the basted seams"
+    :fitting(:marking) => "Fitting: mark the length"
     :fitting(:final) => "Fitting: try the finished gown"
     :lift_lace(at) => "Lift the {gown.lace[at].name} lace"
     :replace_lace(at) => "Replace the {gown.lace[at].name} lace"
     :open_seam(at) => "Open {gown.seams[at].label()}"
     :close_seam(at) => "Close {gown.seams[at].label()}"
+    :alter(Alteration { seam, level: :length, change }) => {
+      verb = if change.total_mm() > 0 { "Lengthen" } else { "Shorten" }
+      "{verb} the gown at {gown.seams[seam].label()}: {change.total_mm().abs()} mm"
+    }
     :alter(Alteration { seam, level, change }) => {
       verb = if change.total_mm() > 0 { "Let out" } else { "Take in" }
       amount = match change {

@@ -2,7 +2,7 @@ import /gown { Advice, advise }
 import /src/design { Gown }
 import /src/seams { Seam }
 import /src/sizes { Cut, Length }
-import ./samples { body, cut, one_size, ticket, workroom }
+import ./samples { body, cut, length_seam, one_size, ticket, workroom }
 
 // Advises a bride whose girths need no change. The leeway is 10 mm.
 fn advice_for(length: Length?, cuts: List<Cut>, seams: List<Seam> = []) -> Advice {
@@ -53,4 +53,31 @@ test "a refusal gives the length after the girths, and only if no cut can reach 
   expect reasons(advise(body(900, 700, 1001), gown, workroom, length: 1560)) == [hip]
   expect reasons(advise(body(900, 700, 1001), gown, workroom, length: 1600))
     == [hip, "the Tall cut would have to be lengthened by 40 mm, and the seams allow 0 mm"]
+}
+
+test "a cut misses by what it needs less what the seams allow, so it may not be the closest" {
+  expect reasons(
+    advice_for(1500, [cut("Short", 1480), cut("Tall", 1545)], [length_seam("hem", 5, 40)])
+  ) == ["the Tall cut would have to be shortened by 45 mm, and the seams allow 40 mm"]
+}
+
+test "a cut that fits is ordered until its surcharge costs more than a hem" {
+  hem: List<Seam> = [length_seam("hem", 0)]
+  expect cut_chosen(1400, [cut("Standard", 1480), cut("Petite", 1400, 5000)], hem) == "Petite"
+  expect cut_chosen(1400, [cut("Standard", 1480), cut("Petite", 1400, 5001)], hem) == "Standard"
+}
+
+test "at the same total, the closer cut wins, then the one that's shortened, then the earlier" {
+  hem: List<Seam> = [length_seam("hem", 50)]
+  expect cut_chosen(1500, [cut("A", 1521), cut("B", 1480)], hem) == "B"
+  expect cut_chosen(1500, [cut("A", 1480), cut("B", 1520)], hem) == "B"
+  expect cut_chosen(1500, [cut("A", 1520), cut("B", 1520)], hem) == "A"
+}
+
+test "a quote isn't called cheapest if the search of another cut was cut short" {
+  seams: List<Seam> = [length_seam("hem", 20), length_seam("waist", 20)]
+  gown = Gown { ..one_size(seams), cuts: [cut("Tall", 1500, 4000), cut("Short", 1485)] }
+  search_steps = each(0, 1000)
+  quote = advise(body(900, 700, 1000), gown, workroom, search_steps, length: 1500).ranked[0]
+  expect quote.cut?.name == "Tall" and quote.is_cheapest == (search_steps > 0)
 }

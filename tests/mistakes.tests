@@ -1,7 +1,7 @@
 import /gown { Advice, advise }
 import /src/design { BadGown, Gown }
 import /src/seams { Seam }
-import ./samples { body, cut, lace_over, one_size, seam, workroom }
+import ./samples { body, cut, lace_over, length_seam, one_size, seam, workroom }
 
 fn try_on(gown: Gown) -> Advice { advise(body(900, 700, 1000), gown, workroom) }
 
@@ -26,6 +26,11 @@ test "a seam can't be listed twice" {
     seam("front", 5),
     seam("back", 9),
   ])) fails :repeated_seam("back")
+}
+
+test "a length seam can't have the name of a seam of either kind" {
+  other = each(seam("waist", 5), length_seam("waist", 9))
+  expect try_on(one_size([other, length_seam("waist", 5)])) fails :repeated_seam("waist")
 }
 
 test "the name that's reported is the one that's repeated" {

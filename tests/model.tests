@@ -186,6 +186,7 @@ fn Order.wording(self, size: ChartSize, work: Work) -> Text {
   match work {
     :fitting(:pinning) => "Fitting: pin the changes"
     :fitting(:basted) => "Fitting: try the basted seams"
+    :fitting(:marking) => "Fitting: mark the length"
     :fitting(:final) => "Fitting: try the finished gown"
     :lift_lace(at) => "Lift the {@gown.lace[at].name} lace"
     :replace_lace(at) => "Replace the {@gown.lace[at].name} lace"
@@ -216,6 +217,7 @@ fn Order.sew(self, quote: Quote) {
       :fitting(:basted) => {
         expect altered.size == alterations_in(quote).size and not open.is_empty()
       }
+      :fitting(:marking) => { expect open.is_empty() }
       :lift_lace(piece) => { expect open.is_empty() and lifted.add(piece) }
       :replace_lace(piece) => { expect open.is_empty() and lifted.swap_remove(piece) }
       :open_seam(at) => { expect open.add(at) }

@@ -36,6 +36,12 @@ pub fn seam(name: Str, spare_mm: Millimeters, is_pair: Bool = false) -> Seam {
   }
 }
 
+// Returns a length seam that takes as long as `seam` does.
+pub fn length_seam(name: Str, spare_mm: Millimeters, limit_mm: Millimeters? = none) -> Seam {
+  length = Section { spare_mm, take_in_limit_mm: limit_mm, alter_minutes: 20 }
+  Seam { ..seam(name, 0), bust: none, waist: none, hip: none, length }
+}
+
 pub fn lace_over(name: Str, places: List<(Text, Level)>) -> Lace {
   covers = places.map(place => Place { seam: place.0, level: place.1 })
   Lace { name, covers, lift_minutes: 15, replace_minutes: 40 }

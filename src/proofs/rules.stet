@@ -2,34 +2,6 @@
 
 part of rules
 
-// The three lemmas below are about work that has its alterations in the middle.
-
-pub proof fn alterations_of_middle(before: [Work], alterations: [Alteration], after: [Work]) {
-  require every each in before { each is not :alter(_) },
-    every each in after { each is not :alter(_) }
-  claim alterations_of(before + alterations.map(alteration => Work.alter(alteration)) + after)
-    == alterations
-}
-
-pub proof fn counts_of_middle(before: [Work], alterations: [Alteration], after: [Work], at: Int) {
-  require every each in before { stage(each) < 4 }, every each in after { stage(each) > 4 }
-
-  spec altering = alterations.map(alteration => Work.alter(alteration))
-  spec work = before + altering + after
-  claim lifts(work, at) == lifts(before, at) and openings(work, at) == openings(before, at)
-  claim closings(work, at) == closings(after, at)
-    and replacements(work, at) == replacements(after, at)
-}
-
-pub proof fn fittings_of_middle(before: [Work], alterations: [Alteration], after: [Work]) {
-  require every each in before { stage(each) < 4 }, every each in after { stage(each) > 4 }
-
-  spec work = before + alterations.map(alteration => Work.alter(alteration)) + after
-  claim fittings(work, :pinning) == fittings(before, :pinning)
-  claim fittings(work, :basted) == fittings(after, :basted)
-  claim fittings(work, :final) == fittings(after, :final)
-}
-
 // What's paid for a piece of lace follows from how many tasks it has.
 pub proof fn paid_for_each_task(gown: Gown, workroom: Workroom, tasks: [Task], at: Int) {
   require 0 <= at < gown.lace.size, every task in tasks { is_priced_right(gown, workroom, task) }

@@ -44,6 +44,7 @@ pub fn sample_gown() -> Gown {
                 bust: section(12, 25, 25),
                 waist: section(12, 25, 20),
                 hip: section(15, 30, 25),
+                length: None,
             },
             Seam {
                 name: "princess".into(),
@@ -53,6 +54,7 @@ pub fn sample_gown() -> Gown {
                 bust: section(6, 12, 50),
                 waist: section(6, 15, 35),
                 hip: None,
+                length: None,
             },
             Seam {
                 name: "zipper".into(),
@@ -62,6 +64,27 @@ pub fn sample_gown() -> Gown {
                 bust: section(10, 20, 30),
                 waist: section(10, 20, 30),
                 hip: section(10, 20, 30),
+                length: None,
+            },
+            Seam {
+                name: "hem".into(),
+                is_pair: false,
+                open_minutes: 30,
+                close_minutes: 60,
+                bust: None,
+                waist: None,
+                hip: None,
+                length: Some(Section { spare_mm: 20, take_in_limit_mm: None, alter_minutes: 90 }),
+            },
+            Seam {
+                name: "waist".into(),
+                is_pair: false,
+                open_minutes: 40,
+                close_minutes: 60,
+                bust: None,
+                waist: None,
+                hip: None,
+                length: section(10, 40, 45),
             },
         ],
         lace: vec![
@@ -72,6 +95,7 @@ pub fn sample_gown() -> Gown {
                     place("side", Level::Waist),
                     place("princess", Level::Bust),
                     place("princess", Level::Waist),
+                    place("waist", Level::Length),
                 ],
                 lift_minutes: 40,
                 replace_minutes: 110,
@@ -81,6 +105,12 @@ pub fn sample_gown() -> Gown {
                 covers: vec![place("side", Level::Hip)],
                 lift_minutes: 20,
                 replace_minutes: 50,
+            },
+            Lace {
+                name: "border".into(),
+                covers: vec![place("hem", Level::Length)],
+                lift_minutes: 90,
+                replace_minutes: 210,
             },
         ],
     }

@@ -40,6 +40,7 @@ fn paneled_gown(pairs: usize, pieces: usize, variety: u16) -> Gown {
                 bust,
                 waist,
                 hip,
+                length: None,
             }
         })
         .collect();
