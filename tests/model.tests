@@ -2,16 +2,19 @@
 // sections and calls none of the library's functions.
 
 import random
-import /gown { Quote, advise }
+import /gown { Advice, Quote, advise, default_search_steps }
 import /src/design { Gown }
 import /src/labor { Workroom }
 import /src/lace { Lace, Place }
 import /src/seams { Seam, Section }
-import /src/sizes { ChartSize, Level, Measurements }
+import /src/sizes { ChartSize, Cut, Length, Level, Measurements }
 import /src/tasks { Work }
 import ./samples { alterations_in, body }
 
-data Order { bride: Measurements, gown: Gown, workroom: Workroom }
+data Order { bride: Measurements, length: Length? = none, gown: Gown, workroom: Workroom }
+
+// A size and a cut that could be ordered.
+data Pick { size: ChartSize, cut: Cut? }
 
 // A section, with all that the model needs to know about it.
 data Spot { at: Size, seam: Seam, level: Level, section: Section }
@@ -86,6 +89,48 @@ fn random_order(seed: u64, scale: Scale) -> Order {
   Order { bride: random_body(edit rng, scale), gown, workroom }
 }
 
+// Adds cuts and length seams to an order, with lace over some of them, and usually a length.
+fn with_length(take order: Order, seed: u64, scale: Scale) -> Order {
+  var rng = random.new(~seed)
+  for at in 0..1 + rng.below(3) {
+    order.gown.cuts.push(Cut {
+      name: "cut {at}",
+      fits_mm: u16(1400 + rng.below(2 * scale.girth)),
+      surcharge_cents: random_surcharge(edit rng, scale),
+    })
+  }
+
+  for at in 0..rng.below(4) {
+    order.gown.seams.insert(rng.below(order.gown.seams.size + 1), Seam {
+      name: "tier {at}",
+      is_pair: false,
+      open_minutes: u16(rng.below(scale.minutes)),
+      close_minutes: u16(rng.below(scale.minutes)),
+      bust: none,
+      waist: none,
+      hip: none,
+      length: random_section(edit rng, scale),
+    })
+
+    for edit piece in order.gown.lace {
+      if rng.below(3) == 0 {
+        piece.covers.push(Place { seam: "tier {at}", level: Level.all[rng.below(4)] })
+      }
+    }
+  }
+
+  order.workroom.length_leeway_mm = u16(rng.below(scale.fabric / 2))
+  if rng.below(8) > 0 { order.length = u16(1400 + rng.below(2 * scale.girth)) }
+  order
+}
+
+// Makes a test run at each scale, for gowns with and without cuts.
+fn each_order(seed: u64) -> Order {
+  scale = each(Scale.all)
+  order = random_order(seed, scale)
+  if each(false, true) { with_length(order, seed, scale) } else { order }
+}
+
 fn random_body(edit rng: random.Rng, scale: Scale) -> Measurements {
   body(
     u16(900 + rng.below(scale.girth)),
@@ -109,12 +154,30 @@ fn random_section(edit rng: random.Rng, scale: Scale) -> Section? {
   }
 }
 
-fn Order.needed(self, size: ChartSize, level: Level) -> Int {
+fn Order.advice(self, search_steps: Size = default_search_steps) -> Advice {
+  advise(@bride, @gown, @workroom, search_steps, @length)
+}
+
+fn pick_of(quote: Quote) -> Pick { Pick { size: quote.size, cut: quote.cut } }
+
+fn Order.picks(self, size: ChartSize) -> List<Pick> {
+  if @length is none {
+    [Pick { size, cut: none }]
+  } else {
+    @gown.cuts.map(cut => Pick { size, cut })
+  }
+}
+
+fn Order.needed(self, pick: Pick, level: Level) -> Int {
   match level {
-    :bust => Int(@bride.bust) - size.fits.bust
-    :waist => Int(@bride.waist) - size.fits.waist
-    :hip => Int(@bride.hip) - size.fits.hip
-    :length => 0
+    :bust => Int(@bride.bust) - pick.size.fits.bust
+    :waist => Int(@bride.waist) - pick.size.fits.waist
+    :hip => Int(@bride.hip) - pick.size.fits.hip
+    :length => {
+      cut = pick.cut else return 0
+      gap = Int(@length else panic("a cut is only picked for a length")) - cut.fits_mm
+      if -Int(@workroom.length_leeway_mm) <= gap <= @workroom.length_leeway_mm { 0 } else { gap }
+    }
   }
 }
 
@@ -124,6 +187,7 @@ fn Order.spots(self) -> List<Spot> {
     if seam.bust is some(section) { spots.push(Spot { at, seam, level: :bust, section }) }
     if seam.waist is some(section) { spots.push(Spot { at, seam, level: :waist, section }) }
     if seam.hip is some(section) { spots.push(Spot { at, seam, level: :hip, section }) }
+    if seam.length is some(section) { spots.push(Spot { at, seam, level: :length, section }) }
   }
 
   spots
@@ -136,14 +200,15 @@ fn Spot.sides(self) -> Int {
 }
 
 fn Spot.is_under(self, piece: Lace) -> Bool {
+  if @level == :length { return piece.covers.any(place => place.seam == @seam.name) }
   piece.covers.has(Place { seam: @seam.name, level: @level })
 }
 
-fn Order.can_fit(self, size: ChartSize, spots: [Spot]) -> Bool {
+fn Order.can_fit(self, pick: Pick, spots: [Spot]) -> Bool {
   Level.all.all(level => {
     here = spots.filter(spot => spot.level == level)
     most = here.sum(spot => spot.sides() * spot.section.spare_mm)
-    here.sum(spot => spot.sides() * spot.least()) <= @needed(size, level) <= most
+    here.sum(spot => spot.sides() * spot.least()) <= @needed(pick, level) <= most
   })
 }
 
@@ -151,10 +216,14 @@ fn cents(minutes: Int, rate: Int) -> Int {
   minutes * rate / 60 + if minutes * rate % 60 >= 30 { 1 } else { 0 }
 }
 
-fn Order.price(self, size: ChartSize, spots: [Spot]) -> Int {
+fn Order.price(self, pick: Pick, spots: [Spot]) -> Int {
   Workroom { sewing_rate, lace_rate, fitting_rate, fitting_minutes, baste_over_mm, .. } = @workroom
   var fittings = if spots.is_empty() { 1 } else { 2 }
-  if Level.all.any(level => @needed(size, level).abs() > baste_over_mm) { fittings += 1 }
+  if Level.all.any(level => level != :length and @needed(pick, level).abs() > baste_over_mm) {
+    fittings += 1
+  }
+
+  if 0 < spots.count(spot => spot.level == :length) < spots.size { fittings += 1 }
 
   var total = fittings * cents(fitting_minutes, fitting_rate)
   total += spots.sum(spot => cents(spot.section.alter_minutes, sewing_rate))
@@ -173,15 +242,55 @@ fn Order.price(self, size: ChartSize, spots: [Spot]) -> Int {
   total
 }
 
-// Returns none if the size can't be made to fit.
-fn Order.lowest_price(self, size: ChartSize) -> Int? {
+// Returns none if the size and cut can't be made to fit.
+fn Order.lowest_price(self, pick: Pick) -> Int? {
   var subsets: List<List<Spot>> = [[]]
   for spot in @spots() { subsets += subsets.map(subset => subset + [spot]) }
-  subsets.filter(spots => @can_fit(size, spots)).map(spots => @price(size, spots)).min()
+  subsets.filter(spots => @can_fit(pick, spots)).map(spots => @price(pick, spots)).min()
+}
+
+fn Pick.total(self, price: Int) -> Int {
+  price + @size.surcharge_cents + Int(@cut?.surcharge_cents else 0)
+}
+
+// Returns every size and cut that can be made to fit, with its lowest price. The best comes first,
+// and the sort leaves ties in the order of the chart and then the cuts.
+fn Order.offers(self) -> List<(Pick, Int)> {
+  picks = @gown.chart.flat_map(size => @picks(size))
+  picks
+    .filter_map(pick => @lowest_price(pick).map(price => (pick, price)))
+    .sorted_by(((pick, price)) => {
+      changes = Level.all.map(level => @needed(pick, level))
+      (pick.total(price), changes.sum(mm => mm.abs()), changes.filter(mm => mm > 0).sum())
+    })
+}
+
+// Returns what a refusal should say about the length, or none if some cut can reach it.
+fn Order.length_reason(self, size: ChartSize) -> Text? {
+  spots = @spots().filter(spot => spot.level == :length)
+  var reason: Text? = none, least_miss = Int.max_value()
+  for pick in @picks(size) {
+    needed = @needed(pick, :length)
+    (verb, allowed) = if needed > 0 {
+      ("lengthened", spots.sum(spot => Int(spot.section.spare_mm)))
+    } else {
+      ("shortened", spots.sum(spot => -spot.least()))
+    }
+
+    miss = needed.abs() - allowed
+    if miss <= 0 { return none }
+    if miss < least_miss {
+      least_miss = miss
+      name = try pick.cut?.name
+      reason = "the {name} cut would have to be {verb} by {needed.abs()} mm, and the seams allow {allowed} mm"
+    }
+  }
+
+  reason
 }
 
 // What a ticket should say, since the sewer reads the words and not the numbers behind them.
-fn Order.wording(self, size: ChartSize, work: Work) -> Text {
+fn Order.wording(self, pick: Pick, work: Work) -> Text {
   seams = @gown.seams.map(seam => "the {seam.name} seam{if seam.is_pair { "s" } else { "" }}")
   match work {
     :fitting(:pinning) => "Fitting: pin the changes"
@@ -192,8 +301,17 @@ fn Order.wording(self, size: ChartSize, work: Work) -> Text {
     :replace_lace(at) => "Replace the {@gown.lace[at].name} lace"
     :open_seam(at) => "Open {seams[at]}"
     :close_seam(at) => "Close {seams[at]}"
+    :alter(alteration) if alteration.level == :length => {
+      :single(mm) = alteration.change else panic("a length seam is never a pair")
+      place = "the gown at {seams[alteration.seam]}"
+      if @needed(pick, :length) < 0 {
+        "Shorten {place}: {-mm} mm"
+      } else {
+        "Lengthen {place}: {mm} mm"
+      }
+    }
     :alter(alteration) => {
-      (verb, sign) = if @needed(size, alteration.level) < 0 {
+      (verb, sign) = if @needed(pick, alteration.level) < 0 {
         ("Take in", -1)
       } else {
         ("Let out", 1)
@@ -211,16 +329,23 @@ fn Order.wording(self, size: ChartSize, work: Work) -> Text {
 // Does the quote's tasks one by one, as the workroom would, and expects each to be possible.
 fn Order.sew(self, quote: Quote) {
   var lifted = Set<Size>(), open = Set<Size>(), altered = List<Spot>(), added = [0; 4]
+  var is_marked = false
+  pick = pick_of(quote)
+  girth_count = alterations_in(quote).count(each => each.level != :length)
   for task in quote.tasks {
     match task.work {
       :fitting(:pinning) | :fitting(:final) => { expect lifted.is_empty() and open.is_empty() }
-      :fitting(:basted) => {
-        expect altered.size == alterations_in(quote).size and not open.is_empty()
+      :fitting(:basted) => { expect altered.size == girth_count and not open.is_empty() }
+      :fitting(:marking) => {
+        expect open.is_empty() and altered.size == girth_count
+        is_marked = true
       }
-      :fitting(:marking) => { expect open.is_empty() }
       :lift_lace(piece) => { expect open.is_empty() and lifted.add(piece) }
       :replace_lace(piece) => { expect open.is_empty() and lifted.swap_remove(piece) }
-      :open_seam(at) => { expect open.add(at) }
+      :open_seam(at) => {
+        expect is_marked == (girth_count > 0 and @gown.seams[at].length is not none)
+        expect open.add(at)
+      }
       :close_seam(at) => { expect open.swap_remove(at) }
       :alter(alteration) => {
         spot =
@@ -237,7 +362,7 @@ fn Order.sew(self, quote: Quote) {
         expect amounts.all(
           mm => spot.least() <= mm <= spot.section.spare_mm and (mm - amounts[0]).abs() <= 1
         )
-        expect amounts.all(mm => mm == 0 or mm.sign() == @needed(quote.size, spot.level).sign())
+        expect amounts.all(mm => mm == 0 or mm.sign() == @needed(pick, spot.level).sign())
         added[Int(spot.level)] += amounts.sum()
         altered.push(spot)
       }
@@ -245,37 +370,48 @@ fn Order.sew(self, quote: Quote) {
   }
 
   expect quote.tasks.last()?.work == Work.fitting(:final)
-  for at, level in Level.all { expect added[at] == @needed(quote.size, level) }
-  expect quote.price_cents == @price(quote.size, altered)
+  for at, level in Level.all { expect added[at] == @needed(pick, level) }
+  expect quote.price_cents == @price(pick, altered)
   expect quote.size_surcharge_cents == quote.size.surcharge_cents
-  expect quote.total_cents == quote.price_cents + quote.size.surcharge_cents
+  expect quote.cut_surcharge_cents == (quote.cut?.surcharge_cents else 0)
+  expect quote.total_cents == pick.total(quote.price_cents)
 }
 
 test "each size is refused, or quoted at the lowest possible price" (seed: u64) {
-  order = random_order(seed, each(Scale.all))
-  advice = advise(order.bride, order.gown, order.workroom)
+  order = each_order(seed)
+  advice = order.advice()
+  offers = order.offers()
   for size in order.gown.chart {
     quote = advice.ranked.first_where(each => each.size == size)
-    expect quote?.price_cents == order.lowest_price(size)
+    best = offers.first_where(offer => offer.0.size == size)
+    expect quote?.price_cents == best?.1 and quote?.cut == best?.0.cut
     expect advice.refused.any(refusal => refusal.size == size) == (quote is none)
   }
 
   expect advice.ranked.size + advice.refused.size == order.gown.chart.size
   expect advice.ranked.map(quote => quote.total_cents).is_sorted()
+  picks = advice.ranked.map(pick_of)
+  expect picks == offers.map(offer => offer.0).filter(pick => picks.has(pick))
 }
 
-test "a quote can be sewn as written, however short the search" (seed: u64, search_steps: u8) {
-  order = random_order(seed, each(Scale.all))
-  for quote in advise(order.bride, order.gown, order.workroom, search_steps).ranked {
-    order.sew(quote)
+test "if no cut can reach the length, every refusal ends with the nearest" (seed: u64) {
+  order = each_order(seed)
+  for refusal in order.advice().refused {
+    last = refusal.shortfalls[refusal.shortfalls.size - 1]
+    expect order.length_reason(refusal.size) == if last.level == :length { "{last}" } else { none }
   }
 }
 
+test "a quote can be sewn as written, however short the search" (seed: u64, search_steps: u8) {
+  order = each_order(seed)
+  for quote in order.advice(search_steps).ranked { order.sew(quote) }
+}
+
 test "each task's words say what it does" (seed: u64) {
-  order = random_order(seed, each(Scale.all))
-  for quote in advise(order.bride, order.gown, order.workroom).ranked {
+  order = each_order(seed)
+  for quote in order.advice().ranked {
     for task in quote.tasks {
-      expect task.description == order.wording(quote.size, task.work)
+      expect task.description == order.wording(pick_of(quote), task.work)
     }
   }
 }
@@ -284,9 +420,11 @@ test "a quote that says it's the cheapest is, however short the search" (
   seed: u64,
   search_steps: u8,
 ) {
-  order = random_order(seed, each(Scale.all))
-  for quote in advise(order.bride, order.gown, order.workroom, search_steps).ranked {
-    if quote.is_cheapest { expect quote.price_cents == order.lowest_price(quote.size) }
+  order = each_order(seed)
+  for quote in order.advice(search_steps).ranked.filter(each => each.is_cheapest) {
+    totals = order.picks(quote.size)
+      .filter_map(pick => order.lowest_price(pick).map(price => pick.total(price)))
+    expect quote.total_cents == totals.min()
   }
 }
 
@@ -295,10 +433,24 @@ test "the random orders have both refusals and quotes with lace" {
   var refused = 0, with_lace = 0
   for seed in 0..100 {
     order = random_order(u64(seed), scale)
-    advice = advise(order.bride, order.gown, order.workroom)
+    advice = order.advice()
     refused += advice.refused.size
     with_lace += advice.ranked.count(quote => quote.tasks.any(task => task.work is :lift_lace(_)))
   }
 
   expect refused > 50 and with_lace > 50
+}
+
+test "the random lengths are out of reach, left alone, and altered along with a girth" {
+  scale = each(Scale.all)
+  var out_of_reach = 0, left_alone = 0, marked = 0
+  for seed in 0..100 {
+    order = with_length(random_order(u64(seed), scale), u64(seed), scale)
+    if order.length_reason(order.gown.chart[0]) is not none { out_of_reach += 1 }
+    quotes = order.advice().ranked.filter(quote => quote.cut is not none)
+    left_alone += quotes.count(quote => order.needed(pick_of(quote), :length) == 0)
+    marked += quotes.count(quote => quote.tasks.any(task => task.work is :fitting(:marking)))
+  }
+
+  expect out_of_reach > 10 and left_alone > 10 and marked > 10
 }
