@@ -125,6 +125,7 @@ pub fn report(advice: &Advice) -> String {
             let price = dollars(task.price_cents as i64);
             lines.push(format!("  {price:>8} {:>4} min  {}", task.minutes, task.description));
         }
+        lines.extend(surcharges(best));
         lines.extend(others.iter().map(|quote| format!("Or size {}", summary(quote))));
     } else {
         lines.push("No size can be altered to fit.".into());
@@ -138,8 +139,33 @@ pub fn report(advice: &Advice) -> String {
 }
 
 fn summary(quote: &Quote) -> String {
-    let doubt = if quote.is_cheapest { "" } else { " (other seams might cost less)" };
-    format!("{}: {}{doubt}", quote.size.name, dollars(quote.total_cents))
+    let (cut, others) = match &quote.cut {
+        Some(cut) => (format!(" {}", cut.name), "another cut or other seams"),
+        None => (String::new(), "other seams"),
+    };
+    let doubt =
+        if quote.is_cheapest { String::new() } else { format!(" ({others} might cost less)") };
+    format!("{}{cut}: {}{doubt}", quote.size.name, dollars(quote.total_cents))
+}
+
+/// Returns the lines that add up to a quote's total, unless it has no cut and is only its tasks.
+fn surcharges(quote: &Quote) -> Vec<String> {
+    if quote.cut.is_none() && quote.size_surcharge_cents == 0 {
+        return Vec::new();
+    }
+
+    let line = |cents: i64, label: &str| format!("  {:>8} {:8}  {label}", dollars(cents), "");
+    let mut lines = vec![
+        line(quote.price_cents, "All of the work"),
+        line(quote.size_surcharge_cents.into(), &format!("Surcharge for size {}", quote.size.name)),
+    ];
+    if let Some(cut) = &quote.cut {
+        lines.push(line(
+            quote.cut_surcharge_cents.into(),
+            &format!("Surcharge for the {} cut", cut.name),
+        ));
+    }
+    lines
 }
 
 fn dollars(cents: i64) -> String {

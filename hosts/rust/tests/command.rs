@@ -49,3 +49,26 @@ fn it_fails_when_the_ticket_cannot_be_written() {
     assert_eq!(output.status.code(), Some(1));
     assert_eq!(output.stderr, b"Broken pipe (os error 32)\n");
 }
+
+#[test]
+fn given_a_length_it_prints_the_cuts_the_totals_and_the_best_surcharges() {
+    let output = run(&["940", "740", "1020", "1375"]);
+    assert!(output.status.success());
+    assert_eq!(String::from_utf8(output.stdout).unwrap(), include_str!("ticket_with_length.txt"));
+}
+
+#[test]
+fn it_fails_on_a_length_of_zero() {
+    let output = run(&["940", "740", "1020", "0"]);
+    assert_eq!(output.status.code(), Some(1));
+    assert!(String::from_utf8(output.stderr).unwrap().contains("length: 0 isn't a Length"));
+}
+
+#[test]
+fn it_takes_three_or_four_measurements() {
+    for args in [&["940", "740"][..], &["940", "740", "1020", "1450", "1"]] {
+        let output = run(args);
+        assert_eq!(output.status.code(), Some(1));
+        assert_eq!(output.stderr, b"usage: workroom BUST WAIST HIP [LENGTH], in millimeters\n");
+    }
+}
