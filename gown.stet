@@ -1,5 +1,7 @@
 // Chooses the size and cut of a wedding gown to order, and plans its alterations.
 
+part src/proofs/gown
+
 import ./src/alterations { fit }
 import ./src/choice { choose_sections }
 import ./src/design { BadGown, Gown }
@@ -100,6 +102,13 @@ export fn advise(
     }
   }
 
+  // Each size is quoted in its best cut.
+  claim if succeeds {
+    every quote in result.ranked {
+      beats_other_cuts(wanted, offered, gown, workroom, search_steps, quote)
+    }
+  }
+
   if gown.find_mistake() is some(mistake) { fail mistake }
 
   goal = Goal { girths: bride, length, leeway_mm: workroom.length_leeway_mm }
@@ -107,23 +116,25 @@ export fn advise(
 
   // If any cut can reach her length, the nearest can.
   nearest = cuts.find_min_by(cut => missed_mm(goal, cut, gown.seams)) else fail :no_cuts
-  in_reach = cuts.filter(cut => missed_mm(goal, cut, gown.seams) <= 0)
+  prove cuts == offered and rules.is_nearest_cut(goal, cuts, gown.seams, nearest)
 
   var ranked = List<Quote>(), refused = List<Refusal>()
   for at, size in gown.chart {
+    invariant ranked.map(quote => quote.size) == gown.chart[..at].filter(
+      each => rules.can_fit_in_some_cut(wanted, each, offered, gown.seams)
+    )
+    invariant refused.map(refusal => refusal.size) == gown.chart[..at].filter(
+      each => not rules.can_fit_in_some_cut(wanted, each, offered, gown.seams)
+    )
     invariant every quote in ranked { gown.chart[..at].has(quote.size) }
     invariant every j in 0..ranked.size {
       every i in 0..j { appears_before(gown.chart, ranked[i].size, ranked[j].size) }
     }
 
     shortfalls = find_shortfalls(goal.differences(size, cuts[nearest]), cuts[nearest], gown.seams)
+    proof rules.nearest_cut_decides(goal, size, cuts, gown.seams, nearest)
     if shortfalls.is_empty() {
-      ranked.push(
-        best_of(
-          goal,
-          in_reach.map(cut => make_quote(goal, size, cut, gown, workroom, search_steps)),
-        )
-      )
+      ranked.push(quote_best_cut(goal, size, cuts, gown, workroom, search_steps))
     } else {
       refused.push(Refusal { size, shortfalls })
     }
@@ -135,11 +146,13 @@ export fn advise(
 
 // All that has to be true of a quote.
 spec fn is_sound(goal: Goal, gown: Gown, workroom: Workroom, quote: Quote) -> Bool {
+  opaque
   needs = rules.needs_of(goal, quote.size, quote.cut)
   work = rules.work_of(quote.tasks)
   alterations = rules.alterations_of(work)
   rules.stays_within_fabric(gown.seams, alterations)
     and rules.makes_it_fit(needs, alterations)
+    and rules.ends_at_her_length(goal, quote.cut, alterations)
     and rules.wastes_no_work(needs, alterations)
     and rules.needs_every_alteration(needs, gown.seams, alterations)
     and rules.shares_in_proportion(needs, gown.seams, alterations)
@@ -147,6 +160,7 @@ spec fn is_sound(goal: Goal, gown: Gown, workroom: Workroom, quote: Quote) -> Bo
     and rules.opens_seams_once(gown, alterations, work)
     and rules.has_its_fittings(alterations, rules.needs_basting(needs, workroom), work)
     and rules.is_in_order(gown.seams, work)
+    and rules.closes_girths_first(gown.seams, work)
     and (every task in quote.tasks { rules.is_priced_right(gown, workroom, task) })
     and rules.pays_for_lace_once(gown, workroom, quote.tasks)
     and quote.price_cents == quote.tasks.sum(task => task.price_cents)
@@ -195,9 +209,93 @@ fn sort_best_first(edit quotes: List<Quote>, goal: Goal, chart: ProofOnly<[Chart
   quotes.sort_by(quote => rank(goal, quote))
 }
 
+// No cut that can be made to fit gets a better quote, and a tie goes to the earlier cut. The quote
+// is only called cheapest if the search finished in every one of them.
+spec fn beats_other_cuts(
+  goal: Goal,
+  cuts: [Cut?],
+  gown: Gown,
+  workroom: Workroom,
+  search_steps: Size,
+  quote: Quote,
+) -> Bool {
+  opaque
+  every cut in cuts {
+    if (cut is none) == (goal.length is none)
+        and rules.can_fit(rules.needs_of(goal, quote.size, cut), gown.seams)
+        and make_quote(goal, quote.size, cut, gown, workroom, search_steps) returns other {
+      lead = lead_over(goal, quote, other)
+      (lead > 0 or lead == 0 and (cut == quote.cut or appears_before(cuts, quote.cut, cut)))
+        and (other.is_cheapest or not quote.is_cheapest)
+    }
+  }
+}
+
+fn quote_best_cut(
+  goal: Goal,
+  size: ChartSize,
+  cuts: [Cut?],
+  gown: Gown,
+  workroom: Workroom,
+  search_steps: Size,
+) -> Quote {
+  proved require every cut in cuts { (cut is none) == (goal.length is none) }
+  proved require rules.can_fit_in_some_cut(goal, size, cuts, gown.seams)
+  claim result.size == size and cuts.has(result.cut) and is_sound(goal, gown, workroom, result)
+  claim beats_other_cuts(goal, cuts, gown, workroom, search_steps, result)
+
+  in_reach = cuts.filter(cut => missed_mm(goal, cut, gown.seams) <= 0)
+  prove every cut in in_reach { rules.can_fit(rules.needs_of(goal, size, cut), gown.seams) }
+  prove every j in 0..in_reach.size {
+    every i in 0..j { appears_before(cuts, in_reach[i], in_reach[j]) }
+  }
+
+  quotes = in_reach.map(cut => make_quote(goal, size, cut, gown, workroom, search_steps))
+  prove every at, quote in quotes {
+    quote.size == size and quote.cut == in_reach[at] and is_sound(goal, gown, workroom, quote)
+  }
+
+  best = best_of(goal, quotes)
+  prove every quote in quotes {
+    if best == Quote { ..quote, is_cheapest: best.is_cheapest } {
+      is_sound(goal, gown, workroom, best) and best.size == size and cuts.has(best.cut)
+    }
+  } by {
+    if best == Quote { ..quote, is_cheapest: best.is_cheapest } {
+      flag_keeps_it_sound(goal, gown, workroom, quote, best)
+    }
+  }
+
+  prove every quote in quotes {
+    lead_over(goal, best, quote) >= 0 and (quote.is_cheapest or not best.is_cheapest)
+  }
+
+  prove every cut in cuts {
+    if rules.can_fit(rules.needs_of(goal, size, cut), gown.seams) { in_reach.has(cut) }
+  }
+
+  prove every quote in quotes {
+    lead_over(goal, best, quote) > 0
+      or quote.cut == best.cut
+      or appears_before(cuts, best.cut, quote.cut)
+  }
+
+  best
+}
+
 // Picks among the quotes for one size's cuts. If any of their searches was cut short, that cut
 // might have cost less.
 fn best_of(goal: Goal, quotes: [Quote]) -> Quote {
+  proved require not quotes.is_empty()
+  claim result.is_cheapest == every quote in quotes { quote.is_cheapest }
+
+  // A tie goes to the earlier cut.
+  claim any at, best in quotes {
+    result == Quote { ..best, is_cheapest: result.is_cheapest } and every i, other in quotes {
+      lead_over(goal, best, other) > 0 or lead_over(goal, best, other) == 0 and at <= i
+    }
+  }
+
   best = quotes.min_by(quote => rank(goal, quote)) else panic("some cut is in reach")
   Quote { ..best, is_cheapest: quotes.all(quote => quote.is_cheapest) }
 }
@@ -226,6 +324,7 @@ fn make_quote(
   workroom: Workroom,
   search_steps: Size,
 ) -> Quote {
+  proved require (cut is none) == (goal.length is none)
   proved require rules.can_fit(rules.needs_of(goal, size, cut), gown.seams)
   claim result.size == size and result.cut == cut and is_sound(goal, gown, workroom, result)
 

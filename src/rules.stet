@@ -100,6 +100,15 @@ pub spec fn makes_it_fit(needs: Differences, alterations: [Alteration]) -> Bool 
   every level: Level { added_mm(alterations, level) == needed_mm(needs, level) }
 }
 
+// The finished gown is exactly the bride's length, or its cut is within the leeway and left alone.
+pub spec fn ends_at_her_length(goal: Goal, cut: Cut?, alterations: [Alteration]) -> Bool {
+  is_left_alone = every each in alterations { each.level != :length }
+  length = goal.length else return is_left_alone
+  fits_mm = cut?.fits_mm else return false
+  if max(Int(length) - fits_mm, Int(fits_mm) - length) <= goal.leeway_mm { return is_left_alone }
+  fits_mm + added_mm(alterations, :length) == length
+}
+
 // The change moves at least a millimeter, and nothing moves away from what's needed. The left seam
 // of a pair has any odd millimeter, so it's only the right one that may stay as it is.
 pub spec fn is_toward(change: Change, needed: Int) -> Bool {
@@ -358,14 +367,17 @@ pub spec fn needs_basting(needs: Differences, workroom: Workroom) -> Bool {
     or -min(needs.bust, min(needs.waist, needs.hip)) > workroom.baste_over_mm
 }
 
+pub spec fn needs_marking(alterations: [Alteration]) -> Bool {
+  (any each in alterations { each.level != :length })
+    and any each in alterations { each.level == :length }
+}
+
 // There's one final fitting, one to pin any alterations, one more if they're basted, and one to
 // mark the length if both it and a girth are altered.
 pub spec fn has_its_fittings(alterations: [Alteration], is_basted: Bool, work: [Work]) -> Bool {
-  is_marked = (any each in alterations { each.level != :length })
-    and any each in alterations { each.level == :length }
   fittings(work, :pinning) == (if alterations.size > 0 { 1 } else { 0 })
     and fittings(work, :basted) == (if is_basted { 1 } else { 0 })
-    and fittings(work, :marking) == (if is_marked { 1 } else { 0 })
+    and fittings(work, :marking) == (if needs_marking(alterations) { 1 } else { 0 })
     and fittings(work, :final) == 1
 }
 
@@ -460,6 +472,27 @@ pub spec fn may_precede(seams: [Seam], first: Work, second: Work) -> Bool {
 pub spec fn is_in_order(seams: [Seam], work: [Work]) -> Bool {
   every j in 0..work.size {
     every i in 0..j { may_precede(seams, work[i], work[j]) }
+  }
+}
+
+// Once the length is marked or a length seam is opened, no work on a girth seam is left.
+pub spec fn closes_girths_first(seams: [Seam], work: [Work]) -> Bool {
+  every j in 0..work.size {
+    every i in 0..j {
+      not (starts_on_length(seams, work[i]) and is_on_girth(seams, work[j]))
+    }
+  }
+}
+
+spec fn starts_on_length(seams: [Seam], work: Work) -> Bool {
+  work is :fitting(:marking) or work is :open_seam(at) and is_length_seam(seams, at)
+}
+
+spec fn is_on_girth(seams: [Seam], work: Work) -> Bool {
+  match work {
+    :open_seam(at) | :close_seam(at) => not is_length_seam(seams, at)
+    :alter(alteration) => alteration.level != :length
+    else => false
   }
 }
 

@@ -4,6 +4,7 @@ import ./alterations { Alteration }
 import ./design { Gown }
 import ./labor { HourlyRate, Minutes, Workroom, price }
 import ./rules
+import ./seams { Seam }
 
 // The bride comes in to have the changes pinned, to try them while they're only basted, to have the
 // length marked once the girths are done, and to try the finished gown.
@@ -37,33 +38,155 @@ pub fn list_work(gown: Gown, alterations: [Alteration], is_basted: Bool) -> List
   claim rules.is_in_order(gown.seams, result)
 
   pieces = lace_to_lift(gown, alterations)
+  before = preparation(pieces, is_pinned: not alterations.is_empty())
+  middle = seam_work(gown, alterations, is_basted)
+  after = finishing(pieces)
+
+  proof rules.counts_add_up(before, middle, after)
+  proof rules.stages_join(gown.seams, before, middle, after, 3, 10)
+  before + middle + after
+}
+
+fn preparation(pieces: [Size], is_pinned: Bool) -> List<Work> {
+  proved require rules.is_rising(pieces)
+  claim every seams: [Seam] { rules.fills_stages(seams, result, 1, 2) }
+  claim rules.has_no_sewing(result)
+  claim every kind: Fitting {
+    rules.fittings(result, kind) == if kind == :pinning and is_pinned { 1 } else { 0 }
+  }
+
+  claim every at: Int {
+    rules.lifts(result, at) == pieces.count(each => each == at)
+      and rules.replacements(result, at) == 0
+  }
+
+  var work = List<Work>()
+  if is_pinned { work.push(:fitting(:pinning)) }
+  work += pieces.map(at => Work.lift_lace(at))
+  work
+}
+
+// The girths are finished first, since a hem can only be marked once the bodice sits right. With no
+// girth to alter, the pinning is enough.
+fn seam_work(gown: Gown, alterations: [Alteration], is_basted: Bool) -> List<Work> {
+  proved require rules.stays_within_fabric(gown.seams, alterations)
+  proved require rules.has_length_last(alterations)
+  claim rules.alterations_of(result) == alterations
+  claim rules.opens_seams_once(gown, alterations, result)
+  claim rules.has_no_lace(result)
+  claim rules.fills_stages(gown.seams, result, 3, 10)
+  claim every kind: Fitting {
+    rules.fittings(result, kind)
+      == if kind == :basted and is_basted or kind == :marking and rules.needs_marking(alterations) {
+        1
+      } else {
+        0
+      }
+  }
+
   girth_count = alterations.find_where(each => each.level == :length) else alterations.size
   (girth, length) = (alterations[..girth_count], alterations[girth_count..])
+  prove every each in girth {
+    each.level != :length and not rules.is_length_seam(gown.seams, each.seam)
+  }
 
-  // A hem can only be marked once the bodice sits right. With no girth to alter, it's marked at the
-  // pinning.
-  var work = List<Work>()
-  if not alterations.is_empty() { work.push(:fitting(:pinning)) }
-  work += pieces.map(at => Work.lift_lace(at))
-  work += sewing(gown, girth, is_basted)
-  if not girth.is_empty() and not length.is_empty() { work.push(:fitting(:marking)) }
-  work += sewing(gown, length, is_basted: false)
-  work += pieces.reversed().map(at => Work.replace_lace(at))
-  work.push(:fitting(:final))
-  work
+  prove every each in length {
+    each.level == :length and rules.is_length_seam(gown.seams, each.seam)
+  }
+
+  prove rules.needs_marking(alterations) == (girth.size > 0 and length.size > 0) by {
+    if girth.size > 0 and length.size > 0 {
+      prove alterations[0].level != :length and alterations[girth_count].level == :length
+    }
+  }
+
+  prove every at in 0..gown.seams.size {
+    rules.openings_needed(alterations, at)
+      == rules.openings_needed(girth, at) + rules.openings_needed(length, at)
+  }
+
+  on_girth = sewing(gown, girth, is_basted)
+  marking: List<Work> = if girth.is_empty() or length.is_empty() {
+    []
+  } else {
+    [:fitting(:marking)]
+  }
+
+  on_length = sewing(gown, length, is_basted: false)
+
+  proof rules.counts_add_up(on_girth, marking, on_length)
+  proof rules.stages_join(gown.seams, on_girth, marking, on_length, 7, 7)
+  on_girth + marking + on_length
 }
 
 // Opens the seams that some alterations need, makes those, and closes the seams again.
 fn sewing(gown: Gown, alterations: [Alteration], is_basted: Bool) -> List<Work> {
+  claim rules.alterations_of(result) == alterations
+  claim rules.opens_seams_once(gown, alterations, result)
+  claim rules.has_no_lace(result)
+  claim every kind: Fitting {
+    rules.fittings(result, kind) == if kind == :basted and is_basted { 1 } else { 0 }
+  }
+
+  claim if every each in alterations {
+    each.level != :length and not rules.is_length_seam(gown.seams, each.seam)
+  } {
+    rules.fills_stages(gown.seams, result, 3, 6)
+  }
+
+  claim if not is_basted and every each in alterations {
+    each.level == :length and rules.is_length_seam(gown.seams, each.seam)
+  } {
+    rules.fills_stages(gown.seams, result, 8, 10)
+  }
+
   seams = seams_to_open(gown, alterations)
-  var work = seams.map(at => Work.open_seam(at))
-  work += alterations.map(alteration => Work.alter(alteration))
-  if is_basted { work.push(:fitting(:basted)) }
-  work += seams.map(at => Work.close_seam(at))
+  opening = seams.map(at => Work.open_seam(at))
+  altering = alterations.map(alteration => Work.alter(alteration))
+  var closing = List<Work>()
+  if is_basted { closing.push(:fitting(:basted)) }
+  closing += seams.map(at => Work.close_seam(at))
+
+  proof rules.counts_add_up(opening, altering, closing)
+  prove rules.alterations_of(opening).size == 0 and rules.alterations_of(closing).size == 0
+  prove rules.alterations_of(altering) == alterations
+  prove every at: Int {
+    rules.openings(opening, at) == seams.count(each => each == at)
+      and rules.closings(opening, at) == 0
+  }
+
+  prove every at: Int {
+    rules.openings(altering, at) == 0 and rules.closings(altering, at) == 0
+  }
+
+  prove every at: Int {
+    rules.closings(closing, at) == seams.count(each => each == at)
+      and rules.openings(closing, at) == 0
+  }
+
+  opening + altering + closing
+}
+
+fn finishing(pieces: [Size]) -> List<Work> {
+  proved require rules.is_rising(pieces)
+  claim every seams: [Seam] { rules.fills_stages(seams, result, 11, 12) }
+  claim rules.has_no_sewing(result)
+  claim every kind: Fitting {
+    rules.fittings(result, kind) == if kind == :final { 1 } else { 0 }
+  }
+
+  claim every at: Int {
+    rules.replacements(result, at) == pieces.count(each => each == at)
+      and rules.lifts(result, at) == 0
+  }
+
+  var work = pieces.reversed().map(at => Work.replace_lace(at))
+  work.push(:fitting(:final))
   work
 }
 
 fn lace_to_lift(gown: Gown, alterations: [Alteration]) -> List<Size> {
+  proved require rules.stays_within_fabric(gown.seams, alterations)
   claim rules.is_rising(result)
   claim every at in 0..gown.lace.size {
     result.count(piece => piece == at) == rules.lifts_needed(gown.seams, alterations, gown.lace[at])
@@ -80,6 +203,10 @@ fn lace_to_lift(gown: Gown, alterations: [Alteration]) -> List<Size> {
 }
 
 fn seams_to_open(gown: Gown, alterations: [Alteration]) -> List<Size> {
+  claim every at in result {
+    any each in alterations { each.seam == at }
+  }
+
   claim every at in 0..gown.seams.size {
     result.count(seam => seam == at) == rules.openings_needed(alterations, at)
   }

@@ -2,6 +2,49 @@
 
 part of rules
 
+// A quote's work is put together in parts, three at a time. These terms and lemmas are about those.
+
+pub spec fn has_no_sewing(work: [Work]) -> Bool {
+  alterations_of(work).size == 0
+    and every at: Int { openings(work, at) == 0 and closings(work, at) == 0 }
+}
+
+pub spec fn has_no_lace(work: [Work]) -> Bool {
+  every at: Int { lifts(work, at) == 0 and replacements(work, at) == 0 }
+}
+
+pub spec fn fills_stages(seams: [Seam], work: [Work], first: Int, last: Int) -> Bool {
+  is_in_order(seams, work) and every each in work { first <= stage(seams, each) <= last }
+}
+
+pub proof fn counts_add_up(a: [Work], b: [Work], c: [Work]) {
+  spec all = a + b + c
+  claim alterations_of(all) == alterations_of(a) + alterations_of(b) + alterations_of(c)
+  claim every kind: Fitting {
+    fittings(all, kind) == fittings(a, kind) + fittings(b, kind) + fittings(c, kind)
+  }
+
+  claim every at: Int { lifts(all, at) == lifts(a, at) + lifts(b, at) + lifts(c, at) }
+  claim every at: Int {
+    replacements(all, at) == replacements(a, at) + replacements(b, at) + replacements(c, at)
+  }
+
+  claim every at: Int {
+    openings(all, at) == openings(a, at) + openings(b, at) + openings(c, at)
+  }
+
+  claim every at: Int {
+    closings(all, at) == closings(a, at) + closings(b, at) + closings(c, at)
+  }
+}
+
+pub proof fn stages_join(seams: [Seam], a: [Work], b: [Work], c: [Work], first: Int, last: Int) {
+  require first <= last, fills_stages(seams, b, first, last)
+  require is_in_order(seams, a), every each in a { stage(seams, each) < first }
+  require is_in_order(seams, c), every each in c { stage(seams, each) > last }
+  claim is_in_order(seams, a + b + c)
+}
+
 // What's paid for a piece of lace follows from how many tasks it has.
 pub proof fn paid_for_each_task(gown: Gown, workroom: Workroom, tasks: [Task], at: Int) {
   require 0 <= at < gown.lace.size, every task in tasks { is_priced_right(gown, workroom, task) }
@@ -54,4 +97,17 @@ pub spec fn reach_if_chosen(
   } else {
     0
   }
+}
+
+// A cut changes no girth, so a size that fits in any cut fits in the nearest.
+pub proof fn nearest_cut_decides(
+  goal: Goal,
+  size: ChartSize,
+  cuts: [Cut?],
+  seams: [Seam],
+  at: Int,
+) {
+  require is_nearest_cut(goal, cuts, seams, at)
+  claim can_fit_in_some_cut(goal, size, cuts, seams)
+    == can_fit(needs_of(goal, size, cuts[at]), seams)
 }
