@@ -24,8 +24,8 @@ pub data Quote {
   cut_surcharge_cents: Surcharge,
   // The tasks' price plus both surcharges.
   total_cents: Int,
-  // This is false if the search ran out of steps. The tasks still fit the gown, at the price given,
-  // but another choice of cut or seams might cost less.
+  // This is false if the search ran out of steps in any cut. The tasks still fit the gown, at the
+  // price given, but another choice of cut or seams might cost less.
   is_cheapest: Bool,
 }
 
@@ -114,7 +114,7 @@ export fn advise(
   goal = Goal { girths: bride, length, leeway_mm: workroom.length_leeway_mm }
   cuts: List<Cut?> = if length is none { [none] } else { gown.cuts.map(cut => some(cut)) }
 
-  // If any cut can reach her length, the nearest can.
+  // A cut changes no girth, so the one nearest her length decides whether a size is refused.
   nearest = cuts.find_min_by(cut => missed_mm(goal, cut, gown.seams)) else fail :no_cuts
   prove cuts == offered and rules.is_nearest_cut(goal, cuts, gown.seams, nearest)
 
@@ -256,45 +256,28 @@ fn quote_best_cut(
   }
 
   best = best_of(goal, quotes)
-  prove every quote in quotes {
-    if best == Quote { ..quote, is_cheapest: best.is_cheapest } {
-      is_sound(goal, gown, workroom, best) and best.size == size and cuts.has(best.cut)
-    }
-  } by {
-    if best == Quote { ..quote, is_cheapest: best.is_cheapest } {
-      flag_keeps_it_sound(goal, gown, workroom, quote, best)
-    }
-  }
-
-  prove every quote in quotes {
-    lead_over(goal, best, quote) >= 0 and (quote.is_cheapest or not best.is_cheapest)
-  }
-
+  proof best_stands_for_all(goal, cuts, gown, workroom, quotes, best)
   prove every cut in cuts {
     if rules.can_fit(rules.needs_of(goal, size, cut), gown.seams) { in_reach.has(cut) }
   }
 
-  prove every quote in quotes {
-    lead_over(goal, best, quote) > 0
-      or quote.cut == best.cut
-      or appears_before(cuts, best.cut, quote.cut)
-  }
-
   best
+}
+
+// `best` is the first of the best quotes, and is called cheapest just if they all are.
+spec fn is_best_of(goal: Goal, quotes: [Quote], best: Quote) -> Bool {
+  best.is_cheapest == (every quote in quotes { quote.is_cheapest }) and any at, quote in quotes {
+    best == Quote { ..quote, is_cheapest: best.is_cheapest } and every i, other in quotes {
+      lead_over(goal, quote, other) > 0 or lead_over(goal, quote, other) == 0 and at <= i
+    }
+  }
 }
 
 // Picks among the quotes for one size's cuts. If any of their searches was cut short, that cut
 // might have cost less.
 fn best_of(goal: Goal, quotes: [Quote]) -> Quote {
   proved require not quotes.is_empty()
-  claim result.is_cheapest == every quote in quotes { quote.is_cheapest }
-
-  // A tie goes to the earlier cut.
-  claim any at, best in quotes {
-    result == Quote { ..best, is_cheapest: result.is_cheapest } and every i, other in quotes {
-      lead_over(goal, best, other) > 0 or lead_over(goal, best, other) == 0 and at <= i
-    }
-  }
+  claim is_best_of(goal, quotes, result)
 
   best = quotes.min_by(quote => rank(goal, quote)) else panic("some cut is in reach")
   Quote { ..best, is_cheapest: quotes.all(quote => quote.is_cheapest) }

@@ -39,31 +39,7 @@ pub fn fit(needs: Differences, seams: [Seam], chosen: [(Size, Level)]) -> List<A
   hip = share_out(seams, chosen, :hip, needs.at(:hip))
   length = share_out(seams, chosen, :length, needs.at(:length))
 
-  spec all = bust + waist + hip + length
-  prove rules.altered_reach(seams, all, :bust, needs.bust)
-    == rules.altered_reach(seams, bust, :bust, needs.bust)
-  prove rules.altered_reach(seams, all, :waist, needs.waist)
-    == rules.altered_reach(seams, waist, :waist, needs.waist)
-  prove rules.altered_reach(seams, all, :hip, needs.hip)
-    == rules.altered_reach(seams, hip, :hip, needs.hip)
-  prove rules.altered_reach(seams, all, :length, needs.length)
-    == rules.altered_reach(seams, length, :length, needs.length)
-  prove every each in bust {
-    rules.is_in_proportion(seams, all, each, rules.needed_mm(needs, each.level))
-  }
-
-  prove every each in waist {
-    rules.is_in_proportion(seams, all, each, rules.needed_mm(needs, each.level))
-  }
-
-  prove every each in hip {
-    rules.is_in_proportion(seams, all, each, rules.needed_mm(needs, each.level))
-  }
-
-  prove every each in length {
-    rules.is_in_proportion(seams, all, each, rules.needed_mm(needs, each.level))
-  }
-
+  proof rules.levels_share_apart(needs, seams, bust, waist, hip, length)
   bust + waist + hip + length
 }
 

@@ -28,7 +28,6 @@ pub fn choose_sections(
   var gaps = List<Size>(), candidates = List<Candidate>(), sections = List<(Size, Level)>()
   for gap, level in Level.all {
     invariant gaps.size == gap and stand_for(candidates, sections, needs, gown.seams)
-    invariant every each in sections { Int(each.1) < gap }
     invariant every done in 0..gap {
       gaps[done] == rules.needed_mm(needs, Level.all[done]).abs()
         and gaps[done] <= room_for(candidates, done)

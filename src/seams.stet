@@ -16,8 +16,8 @@ pub data Section {
   alter_minutes: Minutes,
 }
 
-// A seam, or a pair of them. It has a section at each level where it can be altered. A
-// length seam, such as a hem, has only `length`.
+// A seam, or a pair of them. It has a section at each level where it can be altered. A length seam,
+// such as a hem, has only `length`.
 pub data Seam {
   name: Text,
   // Whether this stands for a left and a right seam, which are always altered together. A section's

@@ -75,43 +75,18 @@ fn seam_work(gown: Gown, alterations: [Alteration], is_basted: Bool) -> List<Wor
   claim rules.opens_seams_once(gown, alterations, result)
   claim rules.has_no_lace(result)
   claim rules.fills_stages(gown.seams, result, 3, 10)
-  claim every kind: Fitting {
-    rules.fittings(result, kind)
-      == if kind == :basted and is_basted or kind == :marking and rules.needs_marking(alterations) {
-        1
-      } else {
-        0
-      }
-  }
+  claim rules.fittings(result, :pinning) == 0 and rules.fittings(result, :final) == 0
+  claim rules.fittings(result, :basted) == if is_basted { 1 } else { 0 }
+  claim rules.fittings(result, :marking) == if rules.needs_marking(alterations) { 1 } else { 0 }
 
   girth_count = alterations.find_where(each => each.level == :length) else alterations.size
   (girth, length) = (alterations[..girth_count], alterations[girth_count..])
-  prove every each in girth {
-    each.level != :length and not rules.is_length_seam(gown.seams, each.seam)
-  }
-
-  prove every each in length {
-    each.level == :length and rules.is_length_seam(gown.seams, each.seam)
-  }
-
-  prove rules.needs_marking(alterations) == (girth.size > 0 and length.size > 0) by {
-    if girth.size > 0 and length.size > 0 {
-      prove alterations[0].level != :length and alterations[girth_count].level == :length
-    }
-  }
-
-  prove every at in 0..gown.seams.size {
-    rules.openings_needed(alterations, at)
-      == rules.openings_needed(girth, at) + rules.openings_needed(length, at)
-  }
+  prove alterations == girth + length
+  proof rules.parts_share_no_seam(gown.seams, girth, length)
 
   on_girth = sewing(gown, girth, is_basted)
-  marking: List<Work> = if girth.is_empty() or length.is_empty() {
-    []
-  } else {
-    [:fitting(:marking)]
-  }
-
+  var marking = List<Work>()
+  if not girth.is_empty() and not length.is_empty() { marking.push(:fitting(:marking)) }
   on_length = sewing(gown, length, is_basted: false)
 
   proof rules.counts_add_up(on_girth, marking, on_length)
@@ -128,15 +103,11 @@ fn sewing(gown: Gown, alterations: [Alteration], is_basted: Bool) -> List<Work> 
     rules.fittings(result, kind) == if kind == :basted and is_basted { 1 } else { 0 }
   }
 
-  claim if every each in alterations {
-    each.level != :length and not rules.is_length_seam(gown.seams, each.seam)
-  } {
+  claim if rules.are_on_girth(gown.seams, alterations) {
     rules.fills_stages(gown.seams, result, 3, 6)
   }
 
-  claim if not is_basted and every each in alterations {
-    each.level == :length and rules.is_length_seam(gown.seams, each.seam)
-  } {
+  claim if rules.are_on_length(gown.seams, alterations) and not is_basted {
     rules.fills_stages(gown.seams, result, 8, 10)
   }
 
@@ -148,7 +119,6 @@ fn sewing(gown: Gown, alterations: [Alteration], is_basted: Bool) -> List<Work> 
   closing += seams.map(at => Work.close_seam(at))
 
   proof rules.counts_add_up(opening, altering, closing)
-  prove rules.alterations_of(opening).size == 0 and rules.alterations_of(closing).size == 0
   prove rules.alterations_of(altering) == alterations
   prove every at: Int {
     rules.openings(opening, at) == seams.count(each => each == at)

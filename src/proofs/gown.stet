@@ -13,3 +13,36 @@ proof fn flag_keeps_it_sound(
     after == Quote { ..before, is_cheapest: after.is_cheapest }
   claim is_sound(goal, gown, workroom, after)
 }
+
+// The best of a size's quotes is as sound as they are, and leads them in the order of the cuts.
+proof fn best_stands_for_all(
+  goal: Goal,
+  cuts: [Cut?],
+  gown: Gown,
+  workroom: Workroom,
+  quotes: [Quote],
+  best: Quote,
+) {
+  require is_best_of(goal, quotes, best)
+  require every quote in quotes { is_sound(goal, gown, workroom, quote) }
+  require every j in 0..quotes.size {
+    every i in 0..j { appears_before(cuts, quotes[i].cut, quotes[j].cut) }
+  }
+
+  claim is_sound(goal, gown, workroom, best)
+  claim any quote in quotes { quote.size == best.size and quote.cut == best.cut }
+  claim every quote in quotes {
+    lead_over(goal, best, quote) >= 0 and (quote.is_cheapest or not best.is_cheapest)
+  }
+
+  claim every quote in quotes {
+    lead_over(goal, best, quote) > 0
+      or quote.cut == best.cut
+      or appears_before(cuts, best.cut, quote.cut)
+  }
+
+  if quotes.first_where(quote => best == Quote { ..quote, is_cheapest: best.is_cheapest })
+      is some(quote) {
+    flag_keeps_it_sound(goal, gown, workroom, quote, best)
+  }
+}

@@ -17,6 +17,29 @@ pub spec fn fills_stages(seams: [Seam], work: [Work], first: Int, last: Int) -> 
   is_in_order(seams, work) and every each in work { first <= stage(seams, each) <= last }
 }
 
+pub spec fn are_on_girth(seams: [Seam], alterations: [Alteration]) -> Bool {
+  every each in alterations {
+    each.level != :length and not is_length_seam(seams, each.seam)
+  }
+}
+
+pub spec fn are_on_length(seams: [Seam], alterations: [Alteration]) -> Bool {
+  every each in alterations { each.level == :length and is_length_seam(seams, each.seam) }
+}
+
+// No seam changes both a girth and the length, so none is opened for both parts.
+pub proof fn parts_share_no_seam(seams: [Seam], girth: [Alteration], length: [Alteration]) {
+  require are_on_girth(seams, girth), are_on_length(seams, length)
+  claim needs_marking(girth + length) == (girth.size > 0 and length.size > 0)
+  claim every at in 0..seams.size {
+    openings_needed(girth + length, at) == openings_needed(girth, at) + openings_needed(length, at)
+  }
+
+  if girth.size > 0 and length.size > 0 {
+    prove (girth + length)[0].level != :length and (girth + length)[girth.size].level == :length
+  }
+}
+
 pub proof fn counts_add_up(a: [Work], b: [Work], c: [Work]) {
   spec all = a + b + c
   claim alterations_of(all) == alterations_of(a) + alterations_of(b) + alterations_of(c)
@@ -56,6 +79,65 @@ pub proof fn paid_for_each_task(gown: Gown, workroom: Workroom, tasks: [Task], a
 
   if tasks.size > 0 {
     paid_for_each_task(gown, workroom, tasks[..tasks.size - 1], at)
+  }
+}
+
+// The shares at one level stay in proportion when they're listed with the other levels' shares.
+pub proof fn levels_share_apart(
+  needs: Differences,
+  seams: [Seam],
+  bust: [Alteration],
+  waist: [Alteration],
+  hip: [Alteration],
+  length: [Alteration],
+) {
+  require every each in bust {
+    each.level == :bust and is_in_proportion(seams, bust, each, needs.bust)
+  }
+
+  require every each in waist {
+    each.level == :waist and is_in_proportion(seams, waist, each, needs.waist)
+  }
+
+  require every each in hip {
+    each.level == :hip and is_in_proportion(seams, hip, each, needs.hip)
+  }
+
+  require every each in length {
+    each.level == :length and is_in_proportion(seams, length, each, needs.length)
+  }
+
+  spec all = bust + waist + hip + length
+  claim altered_reach(seams, all, :bust, needs.bust)
+    == altered_reach(seams, bust, :bust, needs.bust)
+  claim altered_reach(seams, all, :waist, needs.waist)
+    == altered_reach(seams, waist, :waist, needs.waist)
+  claim altered_reach(seams, all, :hip, needs.hip) == altered_reach(seams, hip, :hip, needs.hip)
+  claim altered_reach(seams, all, :length, needs.length)
+    == altered_reach(seams, length, :length, needs.length)
+  claim shares_in_proportion(needs, seams, all)
+
+  prove altered_reach(seams, all, :bust, needs.bust)
+    == altered_reach(seams, bust, :bust, needs.bust)
+  prove altered_reach(seams, all, :waist, needs.waist)
+    == altered_reach(seams, waist, :waist, needs.waist)
+  prove altered_reach(seams, all, :hip, needs.hip) == altered_reach(seams, hip, :hip, needs.hip)
+  prove altered_reach(seams, all, :length, needs.length)
+    == altered_reach(seams, length, :length, needs.length)
+  prove every each in bust {
+    is_in_proportion(seams, all, each, needed_mm(needs, each.level))
+  }
+
+  prove every each in waist {
+    is_in_proportion(seams, all, each, needed_mm(needs, each.level))
+  }
+
+  prove every each in hip {
+    is_in_proportion(seams, all, each, needed_mm(needs, each.level))
+  }
+
+  prove every each in length {
+    is_in_proportion(seams, all, each, needed_mm(needs, each.level))
   }
 }
 
