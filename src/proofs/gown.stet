@@ -2,18 +2,6 @@
 
 part of gown
 
-proof fn flag_keeps_it_sound(
-  goal: Goal,
-  gown: Gown,
-  workroom: Workroom,
-  before: Quote,
-  after: Quote,
-) {
-  require is_sound(goal, gown, workroom, before),
-    after == Quote { ..before, is_cheapest: after.is_cheapest }
-  claim is_sound(goal, gown, workroom, after)
-}
-
 // The best of a size's quotes is as sound as they are, and leads them in the order of the cuts.
 proof fn best_stands_for_all(
   goal: Goal,
@@ -39,10 +27,5 @@ proof fn best_stands_for_all(
     lead_over(goal, best, quote) > 0
       or quote.cut == best.cut
       or appears_before(cuts, best.cut, quote.cut)
-  }
-
-  if quotes.first_where(quote => best == Quote { ..quote, is_cheapest: best.is_cheapest })
-      is some(quote) {
-    flag_keeps_it_sound(goal, gown, workroom, quote, best)
   }
 }

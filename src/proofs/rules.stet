@@ -34,10 +34,6 @@ pub proof fn parts_share_no_seam(seams: [Seam], girth: [Alteration], length: [Al
   claim every at in 0..seams.size {
     openings_needed(girth + length, at) == openings_needed(girth, at) + openings_needed(length, at)
   }
-
-  if girth.size > 0 and length.size > 0 {
-    prove (girth + length)[0].level != :length and (girth + length)[girth.size].level == :length
-  }
 }
 
 pub proof fn counts_add_up(a: [Work], b: [Work], c: [Work]) {
