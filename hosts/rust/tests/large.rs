@@ -1,9 +1,9 @@
 //! Runs gowns that are more elaborate than real ones, where the search has the most to do.
 use stet_gown::{
-    advise, Alteration, Change, ChartSize, Gown, Lace, Level, Measurements, Place, Seam, Section,
-    Work, DEFAULT_SEARCH_STEPS,
+    advise, Alteration, Change, ChartSize, Cut, Gown, Lace, Level, Measurements, Place, Seam,
+    Section, Work, DEFAULT_SEARCH_STEPS,
 };
-use workroom::WORKROOM;
+use workroom::{sample_gown, WORKROOM};
 
 const BRIDE: Measurements = Measurements { bust: 1003, waist: 838, hip: 1071 };
 const LEVELS: [Level; 3] = [Level::Bust, Level::Waist, Level::Hip];
@@ -66,6 +66,42 @@ fn every_size_of_a_gown_with_sixteen_seams_gets_its_lowest_price() {
         let advice = advise(&BRIDE, &gown, &WORKROOM, DEFAULT_SEARCH_STEPS, None).unwrap();
         assert!(advice.ranked.len() >= 7);
         assert!(advice.ranked.iter().all(|quote| quote.is_cheapest));
+    }
+}
+
+/// Gives a gown the sample's cuts and length seams, with every third piece of lace over one of those.
+fn with_lengths(mut gown: Gown) -> Gown {
+    let sample = sample_gown();
+    gown.cuts = sample.cuts;
+    gown.seams.extend(sample.seams.into_iter().filter(|seam| seam.length.is_some()));
+    for (piece, seam) in gown.lace.iter_mut().step_by(3).zip(["hem", "waist"].iter().cycle()) {
+        piece.covers.push(Place { seam: seam.to_string(), level: Level::Length });
+    }
+    gown
+}
+
+#[test]
+fn every_size_of_that_gown_gets_its_lowest_total_among_three_cuts() {
+    let gown = with_lengths(paneled_gown(8, 30, 10));
+    let advice = advise(&BRIDE, &gown, &WORKROOM, DEFAULT_SEARCH_STEPS, Some(1375)).unwrap();
+    assert!(advice.ranked.len() >= 7);
+    assert!(advice.ranked.iter().all(|quote| quote.is_cheapest));
+}
+
+#[test]
+fn a_gown_too_large_to_search_still_ends_at_her_length() {
+    let gown = with_lengths(paneled_gown(1000, 3000, 10));
+    let advice = advise(&BRIDE, &gown, &WORKROOM, DEFAULT_SEARCH_STEPS, Some(1450)).unwrap();
+    assert_eq!(advice.ranked.len(), 20);
+    for quote in &advice.ranked {
+        let Some(Cut { fits_mm, .. }) = quote.cut else { panic!("a length needs a cut") };
+        let changes = quote.tasks.iter().map(|task| match task.work {
+            Work::Alter(Alteration {
+                level: Level::Length, change: Change::Single { mm }, ..
+            }) => mm,
+            _ => 0,
+        });
+        assert_eq!(i64::from(fits_mm) + changes.sum::<i64>(), 1450);
     }
 }
 
