@@ -282,7 +282,8 @@ fn Order.length_reason(self, size: ChartSize) -> Text? {
     if miss < least_miss {
       least_miss = miss
       name = try pick.cut?.name
-      reason = "the {name} cut would have to be {verb} by {needed.abs()} mm, and the seams allow {allowed} mm"
+      need = "the {name} cut would have to be {verb} by {needed.abs()} mm"
+      reason = "{need}, and the seams allow {allowed} mm"
     }
   }
 

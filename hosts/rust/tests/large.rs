@@ -69,7 +69,7 @@ fn every_size_of_a_gown_with_sixteen_seams_gets_its_lowest_price() {
     }
 }
 
-/// Gives a gown the sample's cuts and length seams, with every third piece of lace over one of those.
+/// Gives a gown the sample's cuts and length seams, and lays every third piece of lace over one.
 fn with_lengths(mut gown: Gown) -> Gown {
     let sample = sample_gown();
     gown.cuts = sample.cuts;
