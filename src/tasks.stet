@@ -37,44 +37,23 @@ pub fn list_work(gown: Gown, alterations: [Alteration], is_basted: Bool) -> List
   claim rules.has_its_fittings(alterations, is_basted, result)
   claim rules.is_in_order(gown.seams, result)
 
-  pieces = lace_to_lift(gown, alterations)
-  before = preparation(pieces, is_pinned: not alterations.is_empty())
+  pinning = fitting_if(not alterations.is_empty(), :pinning)
   middle = seam_work(gown, alterations, is_basted)
-  after = finishing(pieces)
-
-  proof rules.counts_add_up(before, middle, after)
-  proof rules.stages_join(gown.seams, before, middle, after, 3, 10)
-  before + middle + after
+  pinning + middle + [Work.fitting(:final)]
 }
 
-fn preparation(pieces: [Size], is_pinned: Bool) -> List<Work> {
-  proved require rules.is_rising(pieces)
-  claim every seams: [Seam] { rules.fills_stages(seams, result, 1, 2) }
-  claim rules.has_no_sewing(result)
-  claim every kind: Fitting {
-    rules.fittings(result, kind) == if kind == :pinning and is_pinned { 1 } else { 0 }
-  }
-
-  claim every at: Int {
-    rules.lifts(result, at) == pieces.count(each => each == at)
-      and rules.replacements(result, at) == 0
-  }
-
-  var work = List<Work>()
-  if is_pinned { work.push(:fitting(:pinning)) }
-  work += pieces.map(at => Work.lift_lace(at))
-  work
+fn fitting_if(is_needed: Bool, kind: Fitting) -> List<Work> {
+  if is_needed { [:fitting(kind)] } else { [] }
 }
 
-// The girths are finished first, since a hem can only be marked once the bodice sits right. With no
-// girth to alter, the pinning is enough.
+// The girths are finished first, since a hem can only be marked once the bodice sits right and the
+// lace is on. With no girth to alter, the pinning is enough.
 fn seam_work(gown: Gown, alterations: [Alteration], is_basted: Bool) -> List<Work> {
   proved require rules.stays_within_fabric(gown.seams, alterations)
   proved require rules.has_length_last(alterations)
   claim rules.alterations_of(result) == alterations
+  claim rules.charges_lace_once(gown, alterations, result)
   claim rules.opens_seams_once(gown, alterations, result)
-  claim rules.has_no_lace(result)
-  claim rules.fills_stages(gown.seams, result, 3, 10)
   claim rules.fittings(result, :pinning) == 0 and rules.fittings(result, :final) == 0
   claim rules.fittings(result, :basted) == if is_basted { 1 } else { 0 }
   claim rules.fittings(result, :marking) == if rules.needs_marking(alterations) { 1 } else { 0 }
@@ -84,14 +63,21 @@ fn seam_work(gown: Gown, alterations: [Alteration], is_basted: Bool) -> List<Wor
   prove alterations == girth + length
   proof rules.parts_share_no_seam(gown.seams, girth, length)
 
-  on_girth = sewing(gown, girth, is_basted)
-  var marking = List<Work>()
-  if not girth.is_empty() and not length.is_empty() { marking.push(:fitting(:marking)) }
-  on_length = sewing(gown, length, is_basted: false)
+  // A piece is only lifted and replaced once, so one that lies over both stays off in between.
+  (over_girth, over_length) = (lace_to_lift(gown, girth), lace_to_lift(gown, length))
+  (girth_only, length_only) = (without(over_girth, over_length), without(over_length, over_girth))
 
-  proof rules.counts_add_up(on_girth, marking, on_length)
-  proof rules.stages_join(gown.seams, on_girth, marking, on_length, 7, 7)
+  on_girth = with_lace(over_girth, sewing(gown, girth, is_basted), girth_only)
+  marking = fitting_if(not girth.is_empty() and not length.is_empty(), :marking)
+  on_length = with_lace(length_only, sewing(gown, length, is_basted: false), over_length)
   on_girth + marking + on_length
+}
+
+// Lifts some pieces of lace before the work on the seams, and replaces some after it.
+fn with_lace(to_lift: [Size], on_seams: List<Work>, to_replace: [Size]) -> List<Work> {
+  lifting = to_lift.map(at => Work.lift_lace(at))
+  replacing = to_replace.reversed().map(at => Work.replace_lace(at))
+  lifting + on_seams + replacing
 }
 
 // Opens the seams that some alterations need, makes those, and closes the seams again.
@@ -137,24 +123,6 @@ fn sewing(gown: Gown, alterations: [Alteration], is_basted: Bool) -> List<Work> 
   opening + altering + closing
 }
 
-fn finishing(pieces: [Size]) -> List<Work> {
-  proved require rules.is_rising(pieces)
-  claim every seams: [Seam] { rules.fills_stages(seams, result, 11, 12) }
-  claim rules.has_no_sewing(result)
-  claim every kind: Fitting {
-    rules.fittings(result, kind) == if kind == :final { 1 } else { 0 }
-  }
-
-  claim every at: Int {
-    rules.replacements(result, at) == pieces.count(each => each == at)
-      and rules.lifts(result, at) == 0
-  }
-
-  var work = pieces.reversed().map(at => Work.replace_lace(at))
-  work.push(:fitting(:final))
-  work
-}
-
 fn lace_to_lift(gown: Gown, alterations: [Alteration]) -> List<Size> {
   proved require rules.stays_within_fabric(gown.seams, alterations)
   claim rules.is_rising(result)
@@ -170,6 +138,11 @@ fn lace_to_lift(gown: Gown, alterations: [Alteration]) -> List<Size> {
   }
 
   pieces
+}
+
+fn without(pieces: [Size], others: [Size]) -> List<Size> {
+  left_out = Set.of(others)
+  pieces.filter(at => not left_out.has(at))
 }
 
 fn seams_to_open(gown: Gown, alterations: [Alteration]) -> List<Size> {

@@ -32,6 +32,53 @@ test "the length is marked after the girth seams are closed, and lace over both 
   ]
 }
 
+// Returns the fittings and the work on lace, for a gown that's let out at the back and hemmed.
+fn lace_steps(pieces: List<Lace>) -> List<Text> {
+  quote = quote_for(725, 1515, [length_seam("hem", 20), seam("back", 30)], pieces)
+  steps(quote).filter(step => step.starts_with("Fitting") or step.ends_with("lace"))
+}
+
+test "lace is off for the basted fitting, and on when the length is marked" {
+  border = lace_over("border", [("hem", :length)])
+  expect lace_steps([border, lace_over("sash", [("back", :waist)])]) == [
+    "Fitting: pin the changes",
+    "Lift the sash lace",
+    "Fitting: try the basted seams",
+    "Replace the sash lace",
+    "Fitting: mark the length",
+    "Lift the border lace",
+    "Replace the border lace",
+    "Fitting: try the finished gown",
+  ]
+}
+
+test "a piece over a girth and the length keeps its place in each list, and holds up no other" {
+  pieces: List<Lace> = [
+    lace_over("border", [("hem", :length)]),
+    lace_over("sash", [("back", :waist)]),
+    lace_over("all-over", [("back", :waist), ("hem", :length)]),
+    lace_over("edging", [("hem", :length), ("back", :hip)]),
+    lace_over("bodice", [("back", :waist)]),
+  ]
+
+  expect lace_steps(pieces) == [
+    "Fitting: pin the changes",
+    "Lift the sash lace",
+    "Lift the all-over lace",
+    "Lift the bodice lace",
+    "Fitting: try the basted seams",
+    "Replace the bodice lace",
+    "Replace the sash lace",
+    "Fitting: mark the length",
+    "Lift the border lace",
+    "Lift the edging lace",
+    "Replace the edging lace",
+    "Replace the all-over lace",
+    "Replace the border lace",
+    "Fitting: try the finished gown",
+  ]
+}
+
 test "a change of length alone is pinned, and neither basted nor marked" {
   expect steps(quote_for(700, 1350, [length_seam("hem", 20), seam("back", 30)])) == [
     "Fitting: pin the changes",
