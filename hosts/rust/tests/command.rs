@@ -58,6 +58,20 @@ fn given_a_length_it_prints_the_cuts_the_totals_and_the_best_surcharges() {
 }
 
 #[test]
+fn it_prints_the_marking_between_the_lace_for_the_girths_and_for_the_length() {
+    let output = run(&["940", "740", "1040", "1330"]);
+    let ticket = String::from_utf8(output.stdout).unwrap();
+    assert_eq!(
+        ticket.lines().skip(6).take(3).collect::<Vec<_>>(),
+        [
+            "    $58.33   50 min  Replace the skirt lace",
+            "    $30.00   45 min  Fitting: mark the length",
+            "   $105.00   90 min  Lift the border lace",
+        ]
+    );
+}
+
+#[test]
 fn it_fails_on_a_length_of_zero() {
     let output = run(&["940", "740", "1020", "0"]);
     assert_eq!(output.status.code(), Some(1));

@@ -1,4 +1,4 @@
-//! The owner's worked examples of choosing a cut and quoting the hem, on the sample gown.
+//! The owner's worked examples of choosing a cut, quoting the hem and marking it, on the sample gown.
 use stet_gown::{advise, stet, Advice, BadGown, Gown, Measurements, Quote, DEFAULT_SEARCH_STEPS};
 use workroom::{report, sample_gown, WORKROOM};
 
@@ -227,5 +227,134 @@ fn a_mistake_about_the_length_is_rejected_with_its_reason() {
     assert_eq!(
         reason(|gown| gown.cuts.clear(), 1450),
         "the bride's length is given, but the gown has no cuts"
+    );
+}
+
+/// How a quote ends if a girth is altered, and the Standard cut is hemmed to 1330 mm.
+const MARKED_AND_HEMMED: [&str; 7] = [
+    "Fitting: mark the length",
+    "Lift the border lace",
+    "Open the hem seam",
+    "Shorten the gown at the hem seam: 150 mm",
+    "Close the hem seam",
+    "Replace the border lace",
+    "Fitting: try the finished gown",
+];
+
+#[test]
+fn the_skirt_lace_is_back_and_the_border_still_on_when_the_length_is_marked() {
+    let quote = &ranked([940, 740, 1040], 1330)[0];
+    assert_eq!(summary(quote), ("12", Some("Standard"), 74625, 74625));
+    let on_girths = [
+        "Fitting: pin the changes",
+        "Lift the skirt lace",
+        "Open the side seams",
+        "Let out the side seams at the hip: 10 mm left, 10 mm right",
+        "Close the side seams",
+        "Replace the skirt lace",
+    ];
+    assert_eq!(steps(quote), [&on_girths[..], &MARKED_AND_HEMMED].concat());
+}
+
+#[test]
+fn two_pieces_over_the_girths_go_back_in_reverse_before_the_length_is_marked() {
+    let quote = &ranked([960, 740, 1040], 1330)[0];
+    assert_eq!(summary(quote), ("12", Some("Standard"), 94417, 94417));
+    let on_girths = [
+        "Fitting: pin the changes",
+        "Lift the bodice lace",
+        "Lift the skirt lace",
+        "Open the side seams",
+        "Let out the side seams at the bust: 10 mm left, 10 mm right",
+        "Let out the side seams at the hip: 10 mm left, 10 mm right",
+        "Close the side seams",
+        "Replace the skirt lace",
+        "Replace the bodice lace",
+    ];
+    assert_eq!(steps(quote), [&on_girths[..], &MARKED_AND_HEMMED].concat());
+}
+
+#[test]
+fn lace_stays_off_for_a_basted_fitting() {
+    let quote = &ranked([940, 770, 1020], 1330)[0];
+    assert_eq!(summary(quote), ("12", Some("Standard"), 96583, 96583));
+    let on_girths = [
+        "Fitting: pin the changes",
+        "Lift the bodice lace",
+        "Open the side seams",
+        "Open the princess seams",
+        "Let out the side seams at the waist: 10 mm left, 10 mm right",
+        "Let out the princess seams at the waist: 5 mm left, 5 mm right",
+        "Fitting: try the basted seams",
+        "Close the side seams",
+        "Close the princess seams",
+        "Replace the bodice lace",
+    ];
+    assert_eq!(steps(quote), [&on_girths[..], &MARKED_AND_HEMMED].concat());
+}
+
+#[test]
+fn no_lace_comes_off_before_the_marking_if_none_is_over_the_girths() {
+    let quote = &ranked([945, 740, 1020], 1330)[0];
+    assert_eq!(summary(quote), ("12", Some("Standard"), 71042, 71042));
+    let on_girths = [
+        "Fitting: pin the changes",
+        "Open the zipper seam",
+        "Let out the zipper seam at the bust: 5 mm",
+        "Close the zipper seam",
+    ];
+    assert_eq!(steps(quote), [&on_girths[..], &MARKED_AND_HEMMED].concat());
+}
+
+fn in_size_12(girths: [u16; 3], length: u16) -> Quote {
+    let mut gown = sample_gown();
+    gown.chart.retain(|size| size.name == "12");
+    try_on(&gown, girths, Some(length)).unwrap().ranked.remove(0)
+}
+
+#[test]
+fn lace_over_an_unaltered_level_of_a_girth_seam_waits_for_the_length() {
+    let quote = &in_size_12([940, 740, 1040], 1584);
+    assert_eq!(summary(quote), ("12", Some("Tall"), 105417, 120417));
+    assert_eq!(
+        steps(quote),
+        [
+            "Fitting: pin the changes",
+            "Lift the skirt lace",
+            "Open the side seams",
+            "Let out the side seams at the hip: 10 mm left, 10 mm right",
+            "Close the side seams",
+            "Replace the skirt lace",
+            "Fitting: mark the length",
+            "Lift the bodice lace",
+            "Lift the border lace",
+            "Open the hem seam",
+            "Open the waist seam",
+            "Lengthen the gown at the hem seam: 16 mm",
+            "Lengthen the gown at the waist seam: 8 mm",
+            "Close the hem seam",
+            "Close the waist seam",
+            "Replace the border lace",
+            "Replace the bodice lace",
+            "Fitting: try the finished gown",
+        ]
+    );
+}
+
+#[test]
+fn a_quote_with_no_marking_has_its_lace_off_from_the_pinning_to_the_final_fitting() {
+    let quote = &in_size_12(SIZE_12, 1375);
+    assert_eq!(summary(quote), ("12", Some("Petite"), 36792, 41792));
+    assert_eq!(
+        steps(quote),
+        [
+            "Fitting: pin the changes",
+            "Lift the bodice lace",
+            "Open the waist seam",
+            "Shorten the gown at the waist seam: 25 mm",
+            "Close the waist seam",
+            "Replace the bodice lace",
+            "Fitting: try the finished gown",
+        ]
     );
 }
