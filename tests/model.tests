@@ -3,12 +3,13 @@
 
 import random
 import /gown { Advice, Quote, advise, default_search_steps }
+import /src/alterations { Alteration }
 import /src/design { Gown }
 import /src/labor { Workroom }
 import /src/lace { Lace, Place }
 import /src/seams { Seam, Section }
 import /src/sizes { ChartSize, Cut, Length, Level, Measurements }
-import /src/tasks { Work }
+import /src/tasks { Fitting, Work }
 import ./samples { alterations_in, body }
 
 data Order { bride: Measurements, length: Length? = none, gown: Gown, workroom: Workroom }
@@ -327,6 +328,39 @@ fn Order.wording(self, pick: Pick, work: Work) -> Text {
   }
 }
 
+fn Order.spot_of(self, alteration: Alteration) -> Spot {
+  @spots().filter(each => each.at == alteration.seam and each.level == alteration.level)[0]
+}
+
+// Returns whether a piece lies over any of a quote's girth alterations, and any to its length.
+fn Order.lies_over(self, quote: Quote, piece: Lace) -> (Bool, Bool) {
+  beneath = alterations_in(quote).filter(each => @spot_of(each).is_under(piece))
+  (beneath.any(each => each.level != :length), beneath.any(each => each.level == :length))
+}
+
+// Takes the lace out of a quote's work, and puts each piece's tasks back beside their fittings.
+fn Order.with_lace_redone(self, quote: Quote) -> List<Work> {
+  var work = quote.tasks.map(task => task.work)
+  work.retain(each => not (each is :lift_lace(_) or each is :replace_lace(_)))
+  is_marked = work.has(:fitting(:marking))
+
+  // Going from the last piece leaves the first one nearest to both of its fittings.
+  for at, piece in reverse @gown.lace {
+    (is_over_girth, is_over_length) = @lies_over(quote, piece)
+    if not is_over_girth and not is_over_length { continue }
+    off_after: Fitting = if is_marked and not is_over_girth { :marking } else { :pinning }
+    on_for: Fitting = if is_marked and not is_over_length { :marking } else { :final }
+    work.insert(position_of(off_after, work) + 1, :lift_lace(at))
+    work.insert(position_of(on_for, work), :replace_lace(at))
+  }
+
+  work
+}
+
+fn position_of(kind: Fitting, work: [Work]) -> Int {
+  work.find(:fitting(kind)) else panic("the quote has no {kind.name} fitting")
+}
+
 // Does the quote's tasks one by one, as the workroom would, and expects each to be possible.
 fn Order.sew(self, quote: Quote) {
   var lifted = Set<Size>(), open = Set<Size>(), altered = List<Spot>(), added = [0; 4]
@@ -349,8 +383,7 @@ fn Order.sew(self, quote: Quote) {
       }
       :close_seam(at) => { expect open.swap_remove(at) }
       :alter(alteration) => {
-        spot =
-          @spots().filter(each => each.at == alteration.seam and each.level == alteration.level)[0]
+        spot = @spot_of(alteration)
         expect open.has(spot.at) and not altered.has(spot)
         for at, piece in @gown.lace { expect lifted.has(at) or not spot.is_under(piece) }
 
@@ -408,6 +441,13 @@ test "a quote can be sewn as written, however short the search" (seed: u64, sear
   for quote in order.advice(search_steps).ranked { order.sew(quote) }
 }
 
+test "each piece of lace comes off and goes back along with the seams beneath it" (seed: u64) {
+  order = each_order(seed)
+  for quote in order.advice().ranked {
+    expect quote.tasks.map(task => task.work) == order.with_lace_redone(quote)
+  }
+}
+
 test "each task's words say what it does" (seed: u64) {
   order = each_order(seed)
   for quote in order.advice().ranked {
@@ -454,4 +494,21 @@ test "the random lengths are out of reach, left alone, and altered along with a 
   }
 
   expect out_of_reach > 10 and left_alone > 10 and marked > 10
+}
+
+test "the random quotes that are marked have lace over a girth, the length, and both" {
+  scale = each(Scale.all)
+  var seen = List<(Bool, Bool)>()
+  for seed in 0..300 {
+    order = with_length(random_order(u64(seed), scale), u64(seed), scale)
+    for quote in order.advice().ranked {
+      if quote.tasks.any(task => task.work is :fitting(:marking)) {
+        seen += order.gown.lace.map(piece => order.lies_over(quote, piece))
+      }
+    }
+  }
+
+  for kind in [(true, false), (false, true), (true, true)] {
+    expect seen.count(each => each == kind) > 10
+  }
 }
