@@ -159,7 +159,7 @@ spec fn is_sound(goal: Goal, gown: Gown, workroom: Workroom, quote: Quote) -> Bo
     and rules.charges_lace_once(gown, alterations, work)
     and rules.opens_seams_once(gown, alterations, work)
     and rules.has_its_fittings(alterations, rules.needs_basting(needs, workroom), work)
-    and rules.is_in_order(gown.seams, work)
+    and rules.is_in_order(gown, alterations, work)
     and rules.closes_girths_first(gown.seams, work)
     and (every task in quote.tasks { rules.is_priced_right(gown, workroom, task) })
     and rules.pays_for_lace_once(gown, workroom, quote.tasks)

@@ -448,30 +448,49 @@ pub spec fn has_length_last(alterations: [Alteration]) -> Bool {
   }
 }
 
-pub spec fn stage(seams: [Seam], work: Work) -> Int {
+pub spec fn is_over_girth(gown: Gown, alterations: [Alteration], at: Int) -> Bool {
+  piece = gown.lace.get(at) else return false
+  any each in alterations {
+    each.level != :length and lies_beneath(gown.seams, each, piece)
+  }
+}
+
+pub spec fn is_over_length(gown: Gown, alterations: [Alteration], at: Int) -> Bool {
+  piece = gown.lace.get(at) else return false
+  any each in alterations {
+    each.level == :length and lies_beneath(gown.seams, each, piece)
+  }
+}
+
+pub spec fn stage(gown: Gown, alterations: [Alteration], work: Work) -> Int {
   match work {
     :fitting(:pinning) => 1
-    :lift_lace(_) => 2
-    :open_seam(at) => if is_length_seam(seams, at) { 8 } else { 3 }
-    :alter(alteration) => if alteration.level == :length { 9 } else { 4 }
+    :lift_lace(at) => if is_over_girth(gown, alterations, at) { 2 } else { 9 }
+    :open_seam(at) => if is_length_seam(gown.seams, at) { 10 } else { 3 }
+    :alter(alteration) => if alteration.level == :length { 11 } else { 4 }
     :fitting(:basted) => 5
-    :close_seam(at) => if is_length_seam(seams, at) { 10 } else { 6 }
-    :fitting(:marking) => 7
-    :replace_lace(_) => 11
-    :fitting(:final) => 12
+    :close_seam(at) => if is_length_seam(gown.seams, at) { 12 } else { 6 }
+    :replace_lace(at) => if is_over_length(gown, alterations, at) { 13 } else { 7 }
+    :fitting(:marking) => 8
+    :fitting(:final) => 14
   }
 }
 
 // Lace that's listed first lies on top, so it comes off first and goes back last.
-pub spec fn may_precede(seams: [Seam], first: Work, second: Work) -> Bool {
+pub spec fn keeps_layers(first: Work, second: Work) -> Bool {
   if first is :lift_lace(upper) and second is :lift_lace(lower) { return upper < lower }
   if first is :replace_lace(lower) and second is :replace_lace(upper) { return upper < lower }
-  stage(seams, first) <= stage(seams, second)
+  true
 }
 
-pub spec fn is_in_order(seams: [Seam], work: [Work]) -> Bool {
+pub spec fn may_precede(gown: Gown, alterations: [Alteration], first: Work, second: Work) -> Bool {
+  (earlier, later) = (stage(gown, alterations, first), stage(gown, alterations, second))
+  earlier < later or earlier == later and keeps_layers(first, second)
+}
+
+pub spec fn is_in_order(gown: Gown, alterations: [Alteration], work: [Work]) -> Bool {
   every j in 0..work.size {
-    every i in 0..j { may_precede(seams, work[i], work[j]) }
+    every i in 0..j { may_precede(gown, alterations, work[i], work[j]) }
   }
 }
 

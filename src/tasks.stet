@@ -35,11 +35,15 @@ pub fn list_work(gown: Gown, alterations: [Alteration], is_basted: Bool) -> List
   claim rules.charges_lace_once(gown, alterations, result)
   claim rules.opens_seams_once(gown, alterations, result)
   claim rules.has_its_fittings(alterations, is_basted, result)
-  claim rules.is_in_order(gown.seams, result)
+  claim rules.is_in_order(gown, alterations, result)
 
   pinning = fitting_if(not alterations.is_empty(), :pinning)
   middle = seam_work(gown, alterations, is_basted)
-  pinning + middle + [Work.fitting(:final)]
+  final: List<Work> = [:fitting(:final)]
+
+  proof rules.counts_add_up(pinning, middle, final)
+  proof rules.stages_join(gown, alterations, pinning, middle, final, 2, 13)
+  pinning + middle + final
 }
 
 fn fitting_if(is_needed: Bool, kind: Fitting) -> List<Work> {
@@ -54,6 +58,7 @@ fn seam_work(gown: Gown, alterations: [Alteration], is_basted: Bool) -> List<Wor
   claim rules.alterations_of(result) == alterations
   claim rules.charges_lace_once(gown, alterations, result)
   claim rules.opens_seams_once(gown, alterations, result)
+  claim rules.fills_stages(gown, alterations, result, 2, 13)
   claim rules.fittings(result, :pinning) == 0 and rules.fittings(result, :final) == 0
   claim rules.fittings(result, :basted) == if is_basted { 1 } else { 0 }
   claim rules.fittings(result, :marking) == if rules.needs_marking(alterations) { 1 } else { 0 }
@@ -62,21 +67,46 @@ fn seam_work(gown: Gown, alterations: [Alteration], is_basted: Bool) -> List<Wor
   (girth, length) = (alterations[..girth_count], alterations[girth_count..])
   prove alterations == girth + length
   proof rules.parts_share_no_seam(gown.seams, girth, length)
+  proof rules.lace_by_part(gown, girth, length)
 
   // A piece is only lifted and replaced once, so one that lies over both stays off in between.
   (over_girth, over_length) = (lace_to_lift(gown, girth), lace_to_lift(gown, length))
   (girth_only, length_only) = (without(over_girth, over_length), without(over_length, over_girth))
 
-  on_girth = with_lace(over_girth, sewing(gown, girth, is_basted), girth_only)
+  (girth_seams, length_seams) = (sewing(gown, girth, is_basted), sewing(gown, length, false))
+  on_girth = with_lace(over_girth, girth_seams, girth_only)
   marking = fitting_if(not girth.is_empty() and not length.is_empty(), :marking)
-  on_length = with_lace(length_only, sewing(gown, length, is_basted: false), over_length)
+  on_length = with_lace(length_only, length_seams, over_length)
+
+  proof rules.lace_goes_around(gown, alterations, over_girth, girth_seams, girth_only, 3, 6)
+  proof rules.lace_goes_around(gown, alterations, length_only, length_seams, over_length, 10, 12)
+  proof rules.counts_add_up(on_girth, marking, on_length)
+  proof rules.stages_join(gown, alterations, on_girth, marking, on_length, 8, 8)
   on_girth + marking + on_length
 }
 
 // Lifts some pieces of lace before the work on the seams, and replaces some after it.
 fn with_lace(to_lift: [Size], on_seams: List<Work>, to_replace: [Size]) -> List<Work> {
+  claim result == rules.lifting(to_lift) + on_seams + rules.replacing(to_replace)
+  claim rules.alterations_of(result) == rules.alterations_of(on_seams)
+  claim every kind: Fitting {
+    rules.fittings(result, kind) == rules.fittings(on_seams, kind)
+  }
+
+  claim every at: Int { rules.openings(result, at) == rules.openings(on_seams, at) }
+  claim every at: Int { rules.closings(result, at) == rules.closings(on_seams, at) }
+  claim every at: Int {
+    rules.lifts(result, at) == rules.lifts(on_seams, at) + to_lift.count(each => each == at)
+  }
+
+  claim every at: Int {
+    rules.replacements(result, at)
+      == rules.replacements(on_seams, at) + to_replace.count(each => each == at)
+  }
+
   lifting = to_lift.map(at => Work.lift_lace(at))
   replacing = to_replace.reversed().map(at => Work.replace_lace(at))
+  proof rules.counts_add_up(lifting, on_seams, replacing)
   lifting + on_seams + replacing
 }
 
@@ -90,11 +120,11 @@ fn sewing(gown: Gown, alterations: [Alteration], is_basted: Bool) -> List<Work> 
   }
 
   claim if rules.are_on_girth(gown.seams, alterations) {
-    rules.fills_stages(gown.seams, result, 3, 6)
+    every all: [Alteration] { rules.fills_stages(gown, all, result, 3, 6) }
   }
 
   claim if rules.are_on_length(gown.seams, alterations) and not is_basted {
-    rules.fills_stages(gown.seams, result, 8, 10)
+    every all: [Alteration] { rules.fills_stages(gown, all, result, 10, 12) }
   }
 
   seams = seams_to_open(gown, alterations)
@@ -125,10 +155,7 @@ fn sewing(gown: Gown, alterations: [Alteration], is_basted: Bool) -> List<Work> 
 
 fn lace_to_lift(gown: Gown, alterations: [Alteration]) -> List<Size> {
   proved require rules.stays_within_fabric(gown.seams, alterations)
-  claim rules.is_rising(result)
-  claim every at in 0..gown.lace.size {
-    result.count(piece => piece == at) == rules.lifts_needed(gown.seams, alterations, gown.lace[at])
-  }
+  claim rules.lists_lace_over(gown, alterations, result)
 
   var pieces = List<Size>()
   for at, piece in gown.lace {
@@ -141,6 +168,14 @@ fn lace_to_lift(gown: Gown, alterations: [Alteration]) -> List<Size> {
 }
 
 fn without(pieces: [Size], others: [Size]) -> List<Size> {
+  proved require rules.is_rising(pieces)
+  claim rules.is_rising(result)
+  claim every at in result { pieces.has(at) and not others.has(at) }
+  claim every at: Int {
+    result.count(each => each == at)
+      == if others.count(each => each == at) > 0 { 0 } else { pieces.count(each => each == at) }
+  }
+
   left_out = Set.of(others)
   pieces.filter(at => not left_out.has(at))
 }

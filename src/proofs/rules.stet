@@ -13,8 +13,29 @@ pub spec fn has_no_lace(work: [Work]) -> Bool {
   every at: Int { lifts(work, at) == 0 and replacements(work, at) == 0 }
 }
 
-pub spec fn fills_stages(seams: [Seam], work: [Work], first: Int, last: Int) -> Bool {
-  is_in_order(seams, work) and every each in work { first <= stage(seams, each) <= last }
+pub spec fn fills_stages(
+  gown: Gown,
+  all: [Alteration],
+  work: [Work],
+  first: Int,
+  last: Int,
+) -> Bool {
+  is_in_order(gown, all, work) and every each in work { first <= stage(gown, all, each) <= last }
+}
+
+pub spec fn lifting(pieces: [Size]) -> [Work] { pieces.map(at => Work.lift_lace(at)) }
+
+pub spec fn replacing(pieces: [Size]) -> [Work] {
+  pieces.reversed().map(at => Work.replace_lace(at))
+}
+
+// The list has just the pieces that lie over the alterations, in order.
+pub spec fn lists_lace_over(gown: Gown, alterations: [Alteration], pieces: [Size]) -> Bool {
+  is_rising(pieces)
+    and (every at in pieces { at < gown.lace.size })
+    and every at in 0..gown.lace.size {
+      pieces.count(each => each == at) == lifts_needed(gown.seams, alterations, gown.lace[at])
+    }
 }
 
 pub spec fn are_on_girth(seams: [Seam], alterations: [Alteration]) -> Bool {
@@ -33,6 +54,23 @@ pub proof fn parts_share_no_seam(seams: [Seam], girth: [Alteration], length: [Al
   claim needs_marking(girth + length) == (girth.size > 0 and length.size > 0)
   claim every at in 0..seams.size {
     openings_needed(girth + length, at) == openings_needed(girth, at) + openings_needed(length, at)
+  }
+}
+
+// The pieces that are found for each part are those that lie over its kind of alteration.
+pub proof fn lace_by_part(gown: Gown, girth: [Alteration], length: [Alteration]) {
+  require are_on_girth(gown.seams, girth), are_on_length(gown.seams, length)
+  claim every at, piece in gown.lace {
+    is_over_girth(gown, girth + length, at) == (lifts_needed(gown.seams, girth, piece) == 1)
+  }
+
+  claim every at, piece in gown.lace {
+    is_over_length(gown, girth + length, at) == (lifts_needed(gown.seams, length, piece) == 1)
+  }
+
+  claim every piece in gown.lace {
+    lifts_needed(gown.seams, girth + length, piece)
+      == max(lifts_needed(gown.seams, girth, piece), lifts_needed(gown.seams, length, piece))
   }
 }
 
@@ -57,11 +95,40 @@ pub proof fn counts_add_up(a: [Work], b: [Work], c: [Work]) {
   }
 }
 
-pub proof fn stages_join(seams: [Seam], a: [Work], b: [Work], c: [Work], first: Int, last: Int) {
-  require first <= last, fills_stages(seams, b, first, last)
-  require is_in_order(seams, a), every each in a { stage(seams, each) < first }
-  require is_in_order(seams, c), every each in c { stage(seams, each) > last }
-  claim is_in_order(seams, a + b + c)
+pub proof fn stages_join(
+  gown: Gown,
+  all: [Alteration],
+  a: [Work],
+  b: [Work],
+  c: [Work],
+  first: Int,
+  last: Int,
+) {
+  require first <= last, fills_stages(gown, all, b, first, last)
+  require is_in_order(gown, all, a), every each in a { stage(gown, all, each) < first }
+  require is_in_order(gown, all, c), every each in c { stage(gown, all, each) > last }
+  claim is_in_order(gown, all, a + b + c)
+}
+
+// Lace takes the stages on either side of the work on its seams.
+pub proof fn lace_goes_around(
+  gown: Gown,
+  all: [Alteration],
+  to_lift: [Size],
+  on_seams: [Work],
+  to_replace: [Size],
+  first: Int,
+  last: Int,
+) {
+  require first <= last, fills_stages(gown, all, on_seams, first, last)
+  require is_rising(to_lift), is_rising(to_replace)
+  require every at in to_lift { stage(gown, all, :lift_lace(at)) == first - 1 }
+  require every at in to_replace { stage(gown, all, :replace_lace(at)) == last + 1 }
+
+  spec work = lifting(to_lift) + on_seams + replacing(to_replace)
+  claim fills_stages(gown, all, work, first - 1, last + 1)
+
+  stages_join(gown, all, lifting(to_lift), on_seams, replacing(to_replace), first, last)
 }
 
 // What's paid for a piece of lace follows from how many tasks it has.
