@@ -515,6 +515,47 @@ spec fn is_on_girth(seams: [Seam], work: Work) -> Bool {
   }
 }
 
+// Whether a piece of lace is off the gown, once some of the work is done.
+pub spec fn is_off(done: [Work], at: Int) -> Bool { lifts(done, at) > replacements(done, at) }
+
+// No seam is altered at a place while its lace is on.
+pub spec fn alters_nothing_under_lace(gown: Gown, work: [Work]) -> Bool {
+  every j, each in work {
+    every at, piece in gown.lace {
+      if each is :alter(alteration) and lies_beneath(gown.seams, alteration, piece) {
+        is_off(work[..j], at)
+      }
+    }
+  }
+}
+
+// All of the lace is on for the final fitting. It's on for the marking too, except for a piece
+// that would have to come off a second time.
+pub spec fn is_fitted_with_lace_on(gown: Gown, alterations: [Alteration], work: [Work]) -> Bool {
+  every j, each in work {
+    every at in 0..gown.lace.size {
+      is_over_both = is_over_girth(gown, alterations, at) and is_over_length(gown, alterations, at)
+      match each {
+        :fitting(:marking) => is_off(work[..j], at) == is_over_both
+        :fitting(:final) => not is_off(work[..j], at)
+        else => true
+      }
+    }
+  }
+}
+
+// With no length to mark, only the pinning comes before the lace is lifted, and only the final
+// fitting comes after it's replaced.
+pub spec fn does_lace_together_unless_marked(work: [Work]) -> Bool {
+  fittings(work, :marking) > 0 or every j in 0..work.size {
+    every i in 0..j {
+      keeps_layers(work[i], work[j])
+        and (if work[j] is :lift_lace(_) { work[i] is :lift_lace(_) | :fitting(:pinning) })
+        and (if work[i] is :replace_lace(_) { work[j] is :replace_lace(_) | :fitting(:final) })
+    }
+  }
+}
+
 pub spec fn is_rising(positions: [Size]) -> Bool {
   every j in 0..positions.size {
     every i in 0..j { positions[i] < positions[j] }

@@ -31,11 +31,15 @@ pub data Task {
 pub fn list_work(gown: Gown, alterations: [Alteration], is_basted: Bool) -> List<Work> {
   proved require rules.stays_within_fabric(gown.seams, alterations)
   proved require rules.has_length_last(alterations)
+  proved require not is_basted or any each in alterations { each.level != :length }
   claim rules.alterations_of(result) == alterations
   claim rules.charges_lace_once(gown, alterations, result)
   claim rules.opens_seams_once(gown, alterations, result)
   claim rules.has_its_fittings(alterations, is_basted, result)
   claim rules.is_in_order(gown, alterations, result)
+  claim rules.alters_nothing_under_lace(gown, result)
+  claim rules.is_fitted_with_lace_on(gown, alterations, result)
+  claim rules.does_lace_together_unless_marked(result)
 
   pinning = fitting_if(not alterations.is_empty(), :pinning)
   middle = seam_work(gown, alterations, is_basted)
@@ -43,6 +47,7 @@ pub fn list_work(gown: Gown, alterations: [Alteration], is_basted: Bool) -> List
 
   proof rules.counts_add_up(pinning, middle, final)
   proof rules.stages_join(gown, alterations, pinning, middle, final, 2, 13)
+  proof rules.order_clears_the_lace(gown, alterations, pinning + middle + final)
   pinning + middle + final
 }
 
@@ -55,10 +60,14 @@ fn fitting_if(is_needed: Bool, kind: Fitting) -> List<Work> {
 fn seam_work(gown: Gown, alterations: [Alteration], is_basted: Bool) -> List<Work> {
   proved require rules.stays_within_fabric(gown.seams, alterations)
   proved require rules.has_length_last(alterations)
+  proved require not is_basted or any each in alterations { each.level != :length }
   claim rules.alterations_of(result) == alterations
   claim rules.charges_lace_once(gown, alterations, result)
   claim rules.opens_seams_once(gown, alterations, result)
   claim rules.fills_stages(gown, alterations, result, 2, 13)
+  claim rules.needs_marking(alterations)
+    or rules.fills_stages(gown, alterations, result, 2, 7)
+    or rules.fills_stages(gown, alterations, result, 9, 13)
   claim rules.fittings(result, :pinning) == 0 and rules.fittings(result, :final) == 0
   claim rules.fittings(result, :basted) == if is_basted { 1 } else { 0 }
   claim rules.fittings(result, :marking) == if rules.needs_marking(alterations) { 1 } else { 0 }
@@ -73,7 +82,8 @@ fn seam_work(gown: Gown, alterations: [Alteration], is_basted: Bool) -> List<Wor
   (over_girth, over_length) = (lace_to_lift(gown, girth), lace_to_lift(gown, length))
   (girth_only, length_only) = (without(over_girth, over_length), without(over_length, over_girth))
 
-  (girth_seams, length_seams) = (sewing(gown, girth, is_basted), sewing(gown, length, false))
+  girth_seams = sewing(gown, girth, is_basted)
+  length_seams = sewing(gown, length, is_basted: false)
   on_girth = with_lace(over_girth, girth_seams, girth_only)
   marking = fitting_if(not girth.is_empty() and not length.is_empty(), :marking)
   on_length = with_lace(length_only, length_seams, over_length)
@@ -82,6 +92,10 @@ fn seam_work(gown: Gown, alterations: [Alteration], is_basted: Bool) -> List<Wor
   proof rules.lace_goes_around(gown, alterations, length_only, length_seams, over_length, 10, 12)
   proof rules.counts_add_up(on_girth, marking, on_length)
   proof rules.stages_join(gown, alterations, on_girth, marking, on_length, 8, 8)
+  prove if girth.is_empty() { over_girth.is_empty() }
+  prove if girth.is_empty() { on_girth.is_empty() }
+  prove if length.is_empty() { over_length.is_empty() }
+  prove if length.is_empty() { on_length.is_empty() }
   on_girth + marking + on_length
 }
 
@@ -115,6 +129,7 @@ fn sewing(gown: Gown, alterations: [Alteration], is_basted: Bool) -> List<Work> 
   claim rules.alterations_of(result) == alterations
   claim rules.opens_seams_once(gown, alterations, result)
   claim rules.has_no_lace(result)
+  claim if alterations.is_empty() and not is_basted { result.is_empty() }
   claim every kind: Fitting {
     rules.fittings(result, kind) == if kind == :basted and is_basted { 1 } else { 0 }
   }
@@ -155,7 +170,12 @@ fn sewing(gown: Gown, alterations: [Alteration], is_basted: Bool) -> List<Work> 
 
 fn lace_to_lift(gown: Gown, alterations: [Alteration]) -> List<Size> {
   proved require rules.stays_within_fabric(gown.seams, alterations)
-  claim rules.lists_lace_over(gown, alterations, result)
+  claim rules.is_rising(result)
+  claim every at in result { at < gown.lace.size }
+  claim if alterations.is_empty() { result.is_empty() }
+  claim every at in 0..gown.lace.size {
+    result.count(piece => piece == at) == rules.lifts_needed(gown.seams, alterations, gown.lace[at])
+  }
 
   var pieces = List<Size>()
   for at, piece in gown.lace {

@@ -4,11 +4,6 @@ part of rules
 
 // A quote's work is put together in parts, three at a time. These terms and lemmas are about those.
 
-pub spec fn has_no_sewing(work: [Work]) -> Bool {
-  alterations_of(work).size == 0
-    and every at: Int { openings(work, at) == 0 and closings(work, at) == 0 }
-}
-
 pub spec fn has_no_lace(work: [Work]) -> Bool {
   every at: Int { lifts(work, at) == 0 and replacements(work, at) == 0 }
 }
@@ -27,15 +22,6 @@ pub spec fn lifting(pieces: [Size]) -> [Work] { pieces.map(at => Work.lift_lace(
 
 pub spec fn replacing(pieces: [Size]) -> [Work] {
   pieces.reversed().map(at => Work.replace_lace(at))
-}
-
-// The list has just the pieces that lie over the alterations, in order.
-pub spec fn lists_lace_over(gown: Gown, alterations: [Alteration], pieces: [Size]) -> Bool {
-  is_rising(pieces)
-    and (every at in pieces { at < gown.lace.size })
-    and every at in 0..gown.lace.size {
-      pieces.count(each => each == at) == lifts_needed(gown.seams, alterations, gown.lace[at])
-    }
 }
 
 pub spec fn are_on_girth(seams: [Seam], alterations: [Alteration]) -> Bool {
@@ -129,6 +115,58 @@ pub proof fn lace_goes_around(
   claim fills_stages(gown, all, work, first - 1, last + 1)
 
   stages_join(gown, all, lifting(to_lift), on_seams, replacing(to_replace), first, last)
+}
+
+// Whether a piece is off during a fitting or the work on a seam follows from their stages.
+proof fn off_between_stages(gown: Gown, all: [Alteration], work: [Work], j: Int, at: Int) {
+  require is_in_order(gown, all, work), charges_lace_once(gown, all, work)
+  require 0 <= at < gown.lace.size, 0 <= j < work.size
+  require not (work[j] is :lift_lace(_) | :replace_lace(_))
+
+  spec now = stage(gown, all, work[j])
+  spec is_lifted = now > if is_over_girth(gown, all, at) { 2 } else { 9 }
+  spec is_replaced = now > if is_over_length(gown, all, at) { 13 } else { 7 }
+  claim is_off(work[..j], at)
+    == (lifts_needed(gown.seams, all, gown.lace[at]) == 1 and is_lifted and not is_replaced)
+
+  prove lifts(work, at) == lifts(work[..j], at) + lifts(work[j..], at)
+  prove replacements(work, at) == replacements(work[..j], at) + replacements(work[j..], at)
+  prove if is_lifted { lifts(work[j..], at) == 0 } else { lifts(work[..j], at) == 0 }
+  prove if is_replaced {
+    replacements(work[j..], at) == 0
+  } else {
+    replacements(work[..j], at) == 0
+  }
+}
+
+pub proof fn order_clears_the_lace(gown: Gown, all: [Alteration], work: [Work]) {
+  require all == alterations_of(work), is_in_order(gown, all, work)
+  require charges_lace_once(gown, all, work)
+  claim alters_nothing_under_lace(gown, work)
+  claim is_fitted_with_lace_on(gown, all, work)
+
+  prove every j in 0..work.size {
+    every at in 0..gown.lace.size {
+      if work[j] is :alter(alteration) and lies_beneath(gown.seams, alteration, gown.lace[at]) {
+        is_off(work[..j], at)
+      }
+    }
+  } by {
+    off_between_stages(gown, all, work, j, at)
+  }
+
+  prove every j in 0..work.size {
+    every at in 0..gown.lace.size {
+      if work[j] is :fitting(:marking) | :fitting(:final) {
+        is_off(work[..j], at)
+          == (work[j] is :fitting(:marking)
+            and is_over_girth(gown, all, at)
+            and is_over_length(gown, all, at))
+      }
+    }
+  } by {
+    off_between_stages(gown, all, work, j, at)
+  }
 }
 
 // What's paid for a piece of lace follows from how many tasks it has.
