@@ -254,10 +254,6 @@ fn quote_best_cut(
   }
 
   quotes = in_reach.map(cut => make_quote(goal, size, cut, gown, workroom, search_steps))
-  prove every at, quote in quotes {
-    quote.size == size and quote.cut == in_reach[at] and is_sound(goal, gown, workroom, quote)
-  }
-
   best = best_of(goal, quotes)
   proof best_stands_for_all(goal, cuts, gown, workroom, quotes, best)
   prove every cut in cuts {

@@ -92,6 +92,8 @@ fn seam_work(gown: Gown, alterations: [Alteration], is_basted: Bool) -> List<Wor
   proof rules.lace_goes_around(gown, alterations, length_only, length_seams, over_length, 10, 12)
   proof rules.counts_add_up(on_girth, marking, on_length)
   proof rules.stages_join(gown, alterations, on_girth, marking, on_length, 8, 8)
+
+  // With no marking, one of the two parts has no work at all.
   prove if girth.is_empty() { over_girth.is_empty() }
   prove if girth.is_empty() { on_girth.is_empty() }
   prove if length.is_empty() { over_length.is_empty() }

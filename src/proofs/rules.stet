@@ -113,8 +113,6 @@ pub proof fn lace_goes_around(
 
   spec work = lifting(to_lift) + on_seams + replacing(to_replace)
   claim fills_stages(gown, all, work, first - 1, last + 1)
-
-  stages_join(gown, all, lifting(to_lift), on_seams, replacing(to_replace), first, last)
 }
 
 // Whether a piece is off during a fitting or the work on a seam follows from their stages.
@@ -129,16 +127,12 @@ proof fn off_between_stages(gown: Gown, all: [Alteration], work: [Work], j: Int,
   claim is_off(work[..j], at)
     == (lifts_needed(gown.seams, all, gown.lace[at]) == 1 and is_lifted and not is_replaced)
 
-  prove lifts(work, at) == lifts(work[..j], at) + lifts(work[j..], at)
-  prove replacements(work, at) == replacements(work[..j], at) + replacements(work[j..], at)
+  // The work is in order, so the lifting is all on one side of this task.
   prove if is_lifted { lifts(work[j..], at) == 0 } else { lifts(work[..j], at) == 0 }
-  prove if is_replaced {
-    replacements(work[j..], at) == 0
-  } else {
-    replacements(work[..j], at) == 0
-  }
 }
 
+// Work that's in order has each piece off for the alterations beneath it, and back for the
+// fittings.
 pub proof fn order_clears_the_lace(gown: Gown, all: [Alteration], work: [Work]) {
   require all == alterations_of(work), is_in_order(gown, all, work)
   require charges_lace_once(gown, all, work)
