@@ -1,7 +1,7 @@
 # Notes
 
 ## Open questions
-- **Should a piece of lace over both a girth and a length alteration go back on for marking the length?** Here it doesn't, so the bride is still marked with that piece off. The ticket "Mark the length with the lace on" would have it lifted and replaced twice, but SPEC.md and rule 4 say once, and they outrank it. On the sample gown, 950, 740, 1020, 1450 is such a bride: the bodice lace covers both the side seams and the waist seam. Putting it back for her would take 150 more minutes, or $175.00. If that's wanted, is the second time charged?
+- **Should a piece of lace over both a girth and a length alteration go back on for marking the length?** Here it doesn't, so the bride is still marked with that piece off. The ticket "Mark the length with the lace on" would have it lifted and replaced twice, but SPEC.md and rule 4 say once, and they outrank it. On the sample gown, 950, 740, 1020, 1450 is such a bride: the bodice lace covers both the side seams and the waist seam. Putting it back for her would take 150 more minutes, or $175.00. It's common: about two in five of the best quotes with that fitting had such a piece, for random brides on that gown. If that's wanted, is the second time charged?
 
 ## Rules that must always hold
 1. No seam is let out or lengthened by more than its spare fabric, or taken in or shortened past its limit.

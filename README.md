@@ -35,6 +35,8 @@ Or size 14 Petite: $660.42
 ...
 ```
 
+If a girth is altered too, as for `940 740 1040 1330`, there's a fitting to mark the length, with the lace on. The exception is a piece that lies over both a girth and a length alteration, as the bodice lace does for `950 740 1020 1450`. A piece is only lifted and replaced once, so that one stays off.
+
 ## Call it
 Add `stet_gown = { path = "dist/rust" }` to your dependencies. There's one function, `advise`, and `cargo doc` describes each field.
 
@@ -134,7 +136,10 @@ These hold for every answer that `advise` gives, however few steps the search ha
 - Each task has the minutes that the gown or the workroom gives for it. Its price is those minutes at the sewing, lace or fitting rate, to the nearest cent, and a quote's price is the sum of its tasks' prices.
 - A piece of lace is lifted once and replaced once if any alteration to a girth or the length lies beneath it, and the bride pays for just that. Any other piece has no task and costs nothing. In the same way, a seam is opened and closed once if it's altered.
 - There's one final fitting, one pinning if anything is altered, one basted fitting if a girth's difference is above `baste_over_mm`, and one to mark the length if both it and a girth are altered.
-- Tasks come in this order: pinning, lifting lace, the girth seams (opening, altering, the basted fitting, closing), marking the length, the length seams (opening, altering, closing), replacing lace, the final fitting. So every girth seam is closed before the length is marked or a length seam is opened. Lace is lifted in the order that it's listed, and replaced in reverse.
+- Tasks come in this order: pinning, the girths (lifting lace, opening, altering, the basted fitting, closing, replacing lace), marking the length, the length (lifting lace, opening, altering, closing, replacing lace), the final fitting. So every girth seam is closed before the length is marked or a length seam is opened. A piece over both a girth and a length alteration is lifted with the girths and replaced with the length. Pieces that come off together are lifted in the order that they're listed, and those that go back together are replaced in reverse.
+- No seam is altered at a place while its lace is on, and all of the lace is on for the final fitting.
+- When the length is marked, a piece is off just if it lies over both a girth and a length alteration.
+- With no fitting to mark the length, all of the lifting comes straight after the pinning, and all of the replacing just before the final fitting.
 
 It's also proved that no call runs forever.
 

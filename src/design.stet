@@ -11,7 +11,8 @@ pub data Gown {
   // A gown without cuts can only be quoted for a bride who doesn't give her length.
   cuts: List<Cut> = [],
   seams: List<Seam>,
-  // Pieces are lifted in this order and replaced in reverse, so list one that lies on top first.
+  // Pieces that come off together are lifted in this order, and those that go back together are
+  // replaced in reverse. So list one that lies on top first.
   lace: List<Lace>,
 }
 
