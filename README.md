@@ -117,28 +117,37 @@ fn main() -> Result<(), Box<dyn std::error::Error>> {
 ## What's proved
 These hold for every answer that `advise` gives, however few steps the search has. The claims are in gown.stet, and their terms in src/rules.stet.
 
+The rules about lace go by the places that each piece lists in `covers`, and nothing checks that those are complete. A place on a girth seam covers only the level that it names, so one at `Level::Length` is accepted and covers nothing. A piece that lies on top of another has to come earlier in `lace`, and list the lower one's places too. Otherwise it may be left on, or go back first.
+
 **The sizes**
-- Each size is listed once. It's refused if all of the seams together can't make up a girth's difference or bring any cut to her length, and ranked otherwise. A refusal gives each girth that can't be reached, with the millimeters needed and available. If no cut can reach her length, it then gives those for the cut that misses by the least, or the earlier of two.
+- Each size is listed once. It's refused if all of the seams together can't make up the difference at a girth (the bust, waist or hip), or if no cut is within the leeway or can be altered to her length. Otherwise it's ranked.
+- A refusal gives the millimeters needed and available at each girth that can't be reached. If no cut can reach her length, it ends with those figures for the cut that misses by the least, or the earlier of two that tie.
 - A quote has one of the gown's cuts if the bride gave her length, and none otherwise. Its total is its tasks' price plus the surcharges of its size and its cut.
 - No quote is ranked ahead of a lower total. At the same total, the size with fewer millimeters to change comes first, then the one that's let out and lengthened less, and then the earlier in the chart.
-- No other cut of a size would be quoted a lower total with the same steps. Ties go as they do for sizes, and then to the earlier cut. `is_cheapest` is true only if the search says so of every cut that can reach her length.
-- A gown is rejected as a `BadGown` just when its chart is empty, it repeats a name, its lace covers a seam that it doesn't have, or the bride gives a length and it has no cuts.
+- Each size is quoted in the cut for which the search found the lowest total. A tie goes by millimeters, as it does for sizes, and then to the earlier cut. `is_cheapest` is true only if the search reported that it finished in every cut that can reach her length.
+- A gown is rejected as a `BadGown` just when its chart is empty, two sizes, two cuts, two seams or two pieces of lace share a name, its lace covers a seam that it doesn't have, or the bride gives a length and it has no cuts.
 
 **The alterations**
 - No seam is let out or lengthened beyond its spare fabric, or taken in or shortened past its limit. The two seams of a pair change by the same amount, except that the left one takes an odd millimeter.
-- At the bust, the waist and the hip, the changes add up exactly to the difference between the bride and the size. The search always picks seams with enough room for that.
-- The finished gown is exactly the bride's length, unless its cut is within the leeway or she gave no length. Then no length seam is altered. In the next three rules, the length counts as a level.
-- Every alteration moves at least 1 mm, toward the bride's measurement. So no seam is let out at a level where another is taken in.
-- Every alteration is needed: the other seams that are altered at its level don't have the room to make up the difference without it.
-- The seams that are altered at a level share its difference in proportion to how far each can move. The share of each seam or pair is its exact amount, rounded up or down.
+- At the bust, the waist and the hip, the changes add up exactly to the difference between the bride and the size.
+- The finished gown is exactly the bride's length, unless its cut is within the leeway or she gave no length. Then no length seam is altered.
+- Every alteration moves at least 1 mm, toward the bride's measurement. So none undoes another.
+- Every alteration is needed: the other seams that are altered for the same measurement don't have the room to make up the difference without it.
+- The seams that are altered for a measurement share its difference in proportion to how far each can move. The share of each seam or pair is its exact amount, rounded up or down.
 
 **The tasks**
 - Each task has the minutes that the gown or the workroom gives for it. Its price is those minutes at the sewing, lace or fitting rate, to the nearest cent, and a quote's price is the sum of its tasks' prices.
 - A piece of lace is lifted once and replaced once if any alteration to a girth or the length lies beneath it, and the bride pays for just that. Any other piece has no task and costs nothing. In the same way, a seam is opened and closed once if it's altered.
 - There's one final fitting, one pinning if anything is altered, one basted fitting if a girth's difference is above `baste_over_mm`, and one to mark the length if both it and a girth are altered.
-- Tasks come in this order: pinning, the girths (lifting lace, opening, altering, the basted fitting, closing, replacing lace), marking the length, the length (lifting lace, opening, altering, closing, replacing lace), the final fitting. So every girth seam is closed before the length is marked or a length seam is opened. A piece over both a girth and a length alteration is lifted with the girths and replaced with the length. Pieces that come off together are lifted in the order that they're listed, and those that go back together are replaced in reverse.
+- Tasks come in this order, so every girth seam is closed before the length is marked or a length seam is opened:
+  1. Pinning.
+  2. The girths: lifting their lace, opening, altering, the basted fitting, closing, replacing their lace.
+  3. Marking the length.
+  4. The length: lifting its lace, opening, altering, closing, replacing its lace.
+  5. The final fitting.
+- A piece over both a girth and a length alteration is lifted in step 2 and replaced in step 4, so it's off when the length is marked. All of the other lace is on for that fitting.
+- Pieces that come off together are lifted in the order that they're listed, and those that go back together are replaced in reverse.
 - No seam is altered at a place while its lace is on, and all of the lace is on for the final fitting.
-- When the length is marked, a piece is off just if it lies over both a girth and a length alteration.
 - With no fitting to mark the length, all of the lifting comes straight after the pinning, and all of the replacing just before the final fitting.
 
 It's also proved that no call runs forever.
