@@ -56,6 +56,7 @@ export fn advise(
 
   claim terminates
   claim succeeds == (rules.is_well_described(gown) and (length is none or gown.cuts.size > 0))
+  claim if succeeds { rules.loses_no_lace(gown) }
 
   // Each size is ranked if it can be made to fit in some cut, and refused if it can't.
   claim if succeeds {

@@ -6,7 +6,7 @@ part proofs/rules
 import ./alterations { Alteration, Change }
 import ./design { Gown }
 import ./labor { Minutes, Workroom }
-import ./lace { Lace }
+import ./lace { Lace, Place }
 import ./seams { Seam, Section, Shortfall }
 import ./sizes { ChartSize, Cut, Differences, Goal, Level }
 import ./tasks { Fitting, Task, Work }
@@ -299,10 +299,28 @@ pub spec fn is_well_described(gown: Gown) -> Bool {
       every i in 0..j { gown.lace[i].name != gown.lace[j].name }
     })
     and every piece in gown.lace {
-      every place in piece.covers {
-        any seam in gown.seams { seam.name == place.seam }
+      every place in piece.covers { is_on_gown(gown.seams, place) }
+    }
+}
+
+// Lace may name the bust, waist or hip on any seam, but the length only on one that has it.
+spec fn is_on_gown(seams: [Seam], place: Place) -> Bool {
+  any seam in seams {
+    seam.name == place.seam and (place.level != :length or seam.length is not none)
+  }
+}
+
+// Lace that names a seam at the length lies over any alteration to that seam.
+pub spec fn loses_no_lace(gown: Gown) -> Bool {
+  every piece in gown.lace {
+    every place in piece.covers {
+      every alteration: Alteration {
+        if place.level == :length and gown.seams.get(alteration.seam)?.name == place.seam {
+          lies_beneath(gown.seams, alteration, piece)
+        }
       }
     }
+  }
 }
 
 pub spec fn work_of(tasks: [Task]) -> [Work] { tasks.map(task => task.work) }
