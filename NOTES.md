@@ -16,6 +16,7 @@
 10. A quote is called cheapest only if no other cut or seams could cost less in that size.
 11. No seam is altered at a place while its lace is on, and all of the lace is on for the final fitting.
 12. In a quote with no fitting to mark the length, any lace is lifted straight after pinning, and goes back just before the final fitting.
+13. In a gown that's accepted, no lace names the length on a seam without a length section.
 
 ## Other rules
 - Every quote ends with a final fitting. Any alteration adds a pinning fitting, and a difference above the workroom's `baste_over_mm` at the bust, waist or hip adds a basted one. Altering both a girth and the length adds a fitting to mark the length.
@@ -27,7 +28,7 @@
 - Girth and length seams are chosen together, by price alone, so time doesn't count when work is free.
 - The time to alter a section doesn't depend on how far it moves.
 - The left seam of a pair always takes an odd millimeter. A pair is priced as one job, even if only its left seam moves, and lace over it covers both sides.
-- Lace comes off only for an alteration at a seam and level that it covers. Opening the same seam at another level leaves it on. A length seam has just one place, so lace that names it covers it, whichever level is given.
+- Lace comes off only for an alteration at a seam and level that it covers. Opening the same seam at another level leaves it on. A length seam has just one place, so lace that names it covers it, whichever level is given. Lace may name a bust, waist or hip where its seam can't be altered.
 - In a quote with a fitting to mark the length, lace over a girth alteration is lifted after pinning, stays off for a basted fitting, and is replaced once the girth seams are all closed, before the marking. Lace over a length alteration is lifted after the marking, before any length seam is opened, and is replaced once those are all closed. A piece over both comes off with the girths' lace and goes back with the length's, and is the only kind that's off for the marking.
 - Pieces that come off together are lifted in the order that they're listed, and pieces that go back together are replaced in reverse. A piece that lies on top of another has to list the lower one's places too, if it must come off for them.
 - Each task is rounded to the nearest cent, with half a cent going up, before the tasks are added.

@@ -109,7 +109,7 @@ fn main() -> Result<(), Box<dyn std::error::Error>> {
 
 - A chart gives the body that each size fits, and not the garment's own measurements.
 - The last argument is the bride's length. With `None`, no cut is chosen or charged.
-- A length seam is listed in `seams` with the others. It has only a `length` section, whose `take_in_limit_mm` limits shortening. Lace covers it at `Level::Length`.
+- A length seam is listed in `seams` with the others. It has only a `length` section, whose `take_in_limit_mm` limits shortening. Lace covers it at `Level::Length`, which is rejected on any other seam.
 - `spare_mm` is what a seam can add to the girth, counting both of its edges, or to the length. For a pair, it's for each of the two seams, while minutes are for both together.
 - Seams are chosen for the lowest price, counting the lace over them. `search_steps` limits that search, to about a tenth of a second for each size, or for each size in each cut that can reach her length. What counts is the number of entries in `seams`, so a pair counts once. Random gowns with up to ten entries took about 0.1 s or less for a whole chart of 20 sizes. The limit was reached for up to a tenth of the quotes with 12 entries, a quarter with 16, and most with 24. Such a quote still fits and has its true price, but its `is_cheapest` is false. It may cost hundreds of dollars more than it has to, and rank lower than it deserves. Those figures are for a bride with no length. With three cuts and two length seams, a call took three to four times as long.
 - The work outside the search isn't limited, and grows with the number of seams times the pieces of lace. With 1,000 seams and 3,000 pieces, it adds a tenth of a second for each size and cut.
@@ -117,7 +117,7 @@ fn main() -> Result<(), Box<dyn std::error::Error>> {
 ## What's proved
 These hold for every answer that `advise` gives, however few steps the search has. The claims are in gown.stet, and their terms in src/rules.stet.
 
-The rules about lace go by the places that each piece lists in `covers`, and nothing checks that those are complete. A place on a girth seam covers only the level that it names, so one at `Level::Length` is accepted and covers nothing. A piece that lies on top of another has to come earlier in `lace`, and list the lower one's places too. Otherwise it may be left on, or go back first.
+The rules about lace go by the places that each piece lists in `covers`, and nothing checks that those are complete. A place on a girth seam covers only the level that it names, so lace that runs all along one has to list its bust, waist and hip. A piece that lies on top of another has to come earlier in `lace`, and list the lower one's places too. Otherwise it may be left on, or go back first.
 
 **The sizes**
 - Each size is listed once. It's refused if all of the seams together can't make up the difference at a girth (the bust, waist or hip), or if no cut is within the leeway or can be altered to her length. Otherwise it's ranked.
@@ -125,7 +125,7 @@ The rules about lace go by the places that each piece lists in `covers`, and not
 - A quote has one of the gown's cuts if the bride gave her length, and none otherwise. Its total is its tasks' price plus the surcharges of its size and its cut.
 - No quote is ranked ahead of a lower total. At the same total, the size with fewer millimeters to change comes first, then the one that's let out and lengthened less, and then the earlier in the chart.
 - Each size is quoted in the cut for which the search found the lowest total. A tie goes by millimeters, as it does for sizes, and then to the earlier cut. `is_cheapest` is true only if the search reported that it finished in every cut that can reach her length.
-- A gown is rejected as a `BadGown` just when its chart is empty, two sizes, two cuts, two seams or two pieces of lace share a name, its lace covers a seam that it doesn't have, or the bride gives a length and it has no cuts.
+- A gown is rejected as a `BadGown` just when its chart is empty, two sizes, two cuts, two seams or two pieces of lace share a name, its lace covers a seam that it doesn't have or names the length on a seam with no length section, or the bride gives a length and it has no cuts.
 
 **The alterations**
 - No seam is let out or lengthened beyond its spare fabric, or taken in or shortened past its limit. The two seams of a pair change by the same amount, except that the left one takes an odd millimeter.

@@ -1,6 +1,6 @@
 // All that the workroom knows about a gown.
 
-import ./lace { Lace }
+import ./lace { Lace, Place }
 import ./rules
 import ./seams { Seam }
 import ./sizes { ChartSize, Cut }
@@ -31,6 +31,8 @@ pub type BadGown =
   | repeated_cut(name: Text)
   // The bride gave her length, and there's nothing to compare it with.
   | no_cuts
+  // The piece would cover nothing there, and be left on while the seam was altered.
+  | no_length_section(lace: Text, seam: Text)
 
 BadGown is Shown {
   fn text(self) -> Text {
@@ -42,6 +44,8 @@ BadGown is Shown {
       :unknown_seam(piece, seam) => "the lace '{piece}' covers '{seam}', but no seam has that name"
       :repeated_cut(name) => "two cuts are named '{name}'"
       :no_cuts => "the bride's length is given, but the gown has no cuts"
+      :no_length_section(piece, seam) =>
+        "the lace '{piece}' covers '{seam}' at the length, but that seam has no length section"
     }
   }
 }
@@ -63,7 +67,18 @@ pub fn Gown.find_mistake(self) -> BadGown? {
     }
   }
 
+  for piece in @lace {
+    if piece.covers.first_where(place => @lacks_length_for(place)) is some(place) {
+      return :no_length_section(lace: piece.name, seam: place.seam)
+    }
+  }
+
   none
+}
+
+fn Gown.lacks_length_for(self, place: Place) -> Bool {
+  place.level == :length
+    and not @seams.any(seam => seam.name == place.seam and seam.length is not none)
 }
 
 fn first_repeat(names: [Text]) -> Text? {

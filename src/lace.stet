@@ -8,7 +8,8 @@ import ./sizes { Level }
 pub data Place {
   // The seam's name.
   seam: Text,
-  // A length seam has only one section, so lace that names it covers it whatever this says.
+  // A length seam has only one section, so lace that names it covers it whatever this says. Any
+  // other seam can't be named at the length. To cover all of one, list its bust, waist and hip.
   level: Level,
 }
 

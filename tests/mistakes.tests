@@ -1,5 +1,6 @@
 import /gown { Advice, advise }
 import /src/design { BadGown, Gown }
+import /src/lace { Lace }
 import /src/seams { Seam }
 import ./samples { body, cut, lace_over, length_seam, one_size, seam, workroom }
 
@@ -53,6 +54,7 @@ test "each mistake is put in words" {
     :unknown_seam("sash", "Back"),
     :repeated_cut("Tall"),
     :no_cuts,
+    :no_length_section("sash", "back"),
   ]
 
   expect mistakes.map(mistake => "{mistake}") == [
@@ -63,10 +65,22 @@ test "each mistake is put in words" {
     "the lace 'sash' covers 'Back', but no seam has that name",
     "two cuts are named 'Tall'",
     "the bride's length is given, but the gown has no cuts",
+    "the lace 'sash' covers 'back' at the length, but that seam has no length section",
   ]
 }
 
 test "lace has to lie over a seam that the gown has" {
   sash = lace_over("sash", [("back", :hip), ("Back", :waist)])
   expect try_on(one_size([seam("back", 5)], [sash])) fails :unknown_seam("sash", "Back")
+}
+
+test "lace can't name the length on a girth seam, or on a seam with no section at all" {
+  back = each(seam("back", 5), Seam { ..length_seam("back", 5), length: none })
+  pieces: List<Lace> = [
+    lace_over("border", [("hem", :length)]),
+    lace_over("sash", [("hem", :hip), ("back", :hip), ("back", :length)]),
+  ]
+
+  gown = one_size([length_seam("hem", 5), back], pieces)
+  expect try_on(gown) fails :no_length_section("sash", "back")
 }

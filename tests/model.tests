@@ -102,7 +102,8 @@ fn with_length(take order: Order, seed: u64, scale: Scale) -> Order {
   }
 
   for at in 0..rng.below(4) {
-    order.gown.seams.insert(rng.below(order.gown.seams.size + 1), Seam {
+    position = rng.below(order.gown.seams.size + 1)
+    order.gown.seams.insert(position, Seam {
       name: "tier {at}",
       is_pair: false,
       open_minutes: u16(rng.below(scale.minutes)),
@@ -113,9 +114,11 @@ fn with_length(take order: Order, seed: u64, scale: Scale) -> Order {
       length: random_section(edit rng, scale),
     })
 
+    // A tier that has no section can't be named at the length.
+    level_count = if order.gown.seams[position].length is none { 3 } else { 4 }
     for edit piece in order.gown.lace {
       if rng.below(3) == 0 {
-        piece.covers.push(Place { seam: "tier {at}", level: Level.all[rng.below(4)] })
+        piece.covers.push(Place { seam: "tier {at}", level: Level.all[rng.below(level_count)] })
       }
     }
   }
