@@ -1,5 +1,7 @@
 //! The owner's examples of mistakes in the sample gown, and of what only looks like one.
-use stet_gown::{advise, Advice, Gown, Level, Measurements, Place, DEFAULT_SEARCH_STEPS};
+use stet_gown::{
+    advise, Advice, Gown, Lace, Level, Measurements, Place, Seam, DEFAULT_SEARCH_STEPS,
+};
 use workroom::{sample_gown, WORKROOM};
 
 const SKIRT: usize = 1;
@@ -45,4 +47,36 @@ fn lace_that_names_the_hem_at_the_hip_still_covers_it() {
     for words in ["Lift the border lace", "Replace the border lace"] {
         assert!(best.tasks.iter().any(|task| task.description == words));
     }
+}
+
+fn in_size_12() -> Gown {
+    let mut gown = sample_gown();
+    gown.chart.retain(|size| size.name == "12");
+    gown
+}
+
+#[test]
+fn a_copy_of_a_seam_cannot_lend_a_size_more_fabric() {
+    let advice = try_on(&in_size_12(), 1080, None).unwrap();
+    assert!(advice.ranked.is_empty());
+    assert_eq!(
+        advice.refused[0].shortfalls[0].to_string(),
+        "the hip would have to be let out by 60 mm, and the seams allow 40 mm"
+    );
+
+    for name in ["Side", "side "] {
+        let mut gown = in_size_12();
+        gown.seams.push(Seam { name: name.into(), ..gown.seams[0].clone() });
+        assert_eq!(
+            try_on(&gown, 1080, None).map(|advice| advice.ranked[0].total_cents),
+            Err(format!("two seams are named '{name}'"))
+        );
+    }
+}
+
+#[test]
+fn a_copy_of_a_piece_of_lace_is_rejected() {
+    let mut gown = in_size_12();
+    gown.lace.push(Lace { name: "Skirt".into(), ..gown.lace[SKIRT].clone() });
+    assert_eq!(try_on(&gown, 1080, None).unwrap_err(), "two pieces of lace are named 'Skirt'");
 }
