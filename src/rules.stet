@@ -284,19 +284,24 @@ pub spec fn explains_refusal(
     }
 }
 
+// The names differ at most in the capitals A to Z, and in spaces at either end.
+pub spec fn is_same_name(a: Str, b: Str) -> Bool {
+  a.trim_chars(" ").bytes.equals_no_case_ascii(b.trim_chars(" "))
+}
+
 pub spec fn is_well_described(gown: Gown) -> Bool {
   gown.chart.size > 0
     and (every j in 0..gown.chart.size {
-      every i in 0..j { gown.chart[i].name != gown.chart[j].name }
+      every i in 0..j { not is_same_name(gown.chart[i].name, gown.chart[j].name) }
     })
     and (every j in 0..gown.cuts.size {
-      every i in 0..j { gown.cuts[i].name != gown.cuts[j].name }
+      every i in 0..j { not is_same_name(gown.cuts[i].name, gown.cuts[j].name) }
     })
     and (every j in 0..gown.seams.size {
-      every i in 0..j { gown.seams[i].name != gown.seams[j].name }
+      every i in 0..j { not is_same_name(gown.seams[i].name, gown.seams[j].name) }
     })
     and (every j in 0..gown.lace.size {
-      every i in 0..j { gown.lace[i].name != gown.lace[j].name }
+      every i in 0..j { not is_same_name(gown.lace[i].name, gown.lace[j].name) }
     })
     and every piece in gown.lace {
       every place in piece.covers { is_on_gown(gown.seams, place) }

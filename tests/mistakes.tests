@@ -2,6 +2,7 @@ import /gown { Advice, advise }
 import /src/design { BadGown, Gown }
 import /src/lace { Lace }
 import /src/seams { Seam }
+import /src/sizes { ChartSize }
 import ./samples { body, cut, lace_over, length_seam, one_size, seam, workroom }
 
 fn try_on(gown: Gown) -> Advice { advise(body(900, 700, 1000), gown, workroom) }
@@ -83,4 +84,56 @@ test "lace can't name the length on a girth seam, or on a seam with no section a
 
   gown = one_size([length_seam("hem", 5), back], pieces)
   expect try_on(gown) fails :no_length_section("sash", "back")
+}
+
+// Spellings in one group are one name, and those in different groups aren't.
+const spellings: List<List<Text>> = [
+  ["side", "Side", "SIDE", " side", "side ", "  sIdE  "],
+  ["sides"],
+  ["si de", " Si De"],
+  ["si  de"],
+  ["side\t", " Side\t "],
+  ["side\n"],
+  ["side\u{a0}"],
+  ["az", "AZ"],
+  ["é"],
+  ["É"],
+  ["@["],
+  ["`\{"],
+  ["", "  "],
+]
+
+// Returns a gown for each of the four lists, with `names` in it, and the mistake if `last` repeats.
+fn with_names(names: [Text], last: Str) -> List<(Gown, BadGown)> {
+  gown = one_size([])
+  chart = names.map(name => ChartSize { ..gown.chart[0], name })
+  [
+    (Gown { ..gown, chart }, :repeated_size(last)),
+    (Gown { ..gown, cuts: names.map(name => cut(name, 1500)) }, :repeated_cut(last)),
+    (Gown { ..gown, seams: names.map(name => seam(name, 5)) }, :repeated_seam(last)),
+    (Gown { ..gown, lace: names.map(name => lace_over(name, [])) }, :repeated_lace(last)),
+  ]
+}
+
+test "in any list, a name is a repeat just if it differs only in capitals or spaces at its ends" {
+  group = each(spellings)
+  for first in group {
+    for last in spellings.flat_map(names => names) {
+      for (gown, mistake) in with_names([first, "between", last], last) {
+        expect gown.find_mistake() == if group.has(last) { some(mistake) } else { none }
+      }
+    }
+  }
+}
+
+test "lace has to name its seam exactly, and tasks keep names as they're written" {
+  seams: List<Seam> = [seam(" Back", 5)]
+  expect try_on(one_size(seams, [lace_over("sash", [("Back", :waist)])])) fails :unknown_seam(
+    "sash",
+    "Back",
+  )
+
+  gown = one_size(seams, [lace_over("Sash ", [(" Back", :waist)])])
+  tasks = advise(body(900, 705, 1000), gown, workroom).ranked[0].tasks
+  expect tasks[1..3].map(task => task.description) == ["Lift the Sash  lace", "Open the  Back seam"]
 }
