@@ -16,7 +16,7 @@
 10. A quote is called cheapest only if no other cut or seams could cost less in that size.
 11. No seam is altered at a place while its lace is on, and all of the lace is on for the final fitting.
 12. In a quote with no fitting to mark the length, any lace is lifted straight after pinning, and goes back just before the final fitting.
-13. In a gown that's accepted, no lace names the length on a seam without a length section.
+13. In a gown that's accepted, no two names in one list differ only in the capitals A to Z or in spaces at either end, and no lace names the length on a seam without a length section.
 
 ## Other rules
 - Every quote ends with a final fitting. Any alteration adds a pinning fitting, and a difference above the workroom's `baste_over_mm` at the bust, waist or hip adds a basted one. Altering both a girth and the length adds a fitting to mark the length.
@@ -34,6 +34,6 @@
 - Each task is rounded to the nearest cent, with half a cent going up, before the tasks are added.
 - Each size is quoted in the cut with the lowest total. Of two cuts or two sizes with the same total, the one with fewer millimeters to change comes first, then the one that's let out and lengthened less, and then the earlier in its list. So the earlier cut settles a tie only among one size's cuts.
 - If no cut can reach her length, each refusal ends with the cut that misses by the fewest millimeters, or the earlier of two that tie. The leeway doesn't count toward how far a cut misses.
-- Two cuts with one name are rejected, and so are two seams of either kind with one name, and a bride's length for a gown without cuts. Names are compared exactly, so "Side" isn't "side".
+- Two cuts with one name are rejected, and so are two seams of either kind with one name, and a bride's length for a gown without cuts. A repeat is reported by the later name, as written. Only the space character is ignored at a name's ends, so a tab or a no-break space counts. Lace has to name its seam exactly, and tasks keep names as written.
 - There's no limit on how many sizes, cuts, seams or pieces of lace a gown has.
 - Millimeters and minutes are 16-bit numbers, and rates and surcharges are 32-bit, with no sign. A body measurement of zero is rejected, whether it's the bride's or the one that a size or a cut fits.

@@ -108,6 +108,7 @@ fn main() -> Result<(), Box<dyn std::error::Error>> {
 ```
 
 - A chart gives the body that each size fits, and not the garment's own measurements.
+- Two sizes, cuts, seams or pieces of lace share a name if theirs differ only in the capitals A to Z, or in spaces at either end, as "side" and "Side " do. Such a gown is rejected. No other near copy is caught, so a seam that's entered again as "sides" has its fabric counted twice. Lace has to name its seam exactly.
 - The last argument is the bride's length. With `None`, no cut is chosen or charged.
 - A length seam is listed in `seams` with the others. It has only a `length` section, whose `take_in_limit_mm` limits shortening. Lace covers it at `Level::Length`, which is rejected on any other seam.
 - `spare_mm` is what a seam can add to the girth, counting both of its edges, or to the length. For a pair, it's for each of the two seams, while minutes are for both together.
@@ -125,7 +126,7 @@ The rules about lace go by the places that each piece lists in `covers`, and not
 - A quote has one of the gown's cuts if the bride gave her length, and none otherwise. Its total is its tasks' price plus the surcharges of its size and its cut.
 - No quote is ranked ahead of a lower total. At the same total, the size with fewer millimeters to change comes first, then the one that's let out and lengthened less, and then the earlier in the chart.
 - Each size is quoted in the cut for which the search found the lowest total. A tie goes by millimeters, as it does for sizes, and then to the earlier cut. `is_cheapest` is true only if the search reported that it finished in every cut that can reach her length.
-- A gown is rejected as a `BadGown` just when its chart is empty, two sizes, two cuts, two seams or two pieces of lace share a name, its lace covers a seam that it doesn't have or names the length on a seam with no length section, or the bride gives a length and it has no cuts.
+- A gown is rejected as a `BadGown` just when its chart is empty, two sizes, two cuts, two seams or two pieces of lace share a name (ignoring the capitals A to Z and spaces at either end), its lace covers a seam that it doesn't have or names the length on a seam with no length section, or the bride gives a length and it has no cuts.
 
 **The alterations**
 - No seam is let out or lengthened beyond its spare fabric, or taken in or shortened past its limit. The two seams of a pair change by the same amount, except that the left one takes an odd millimeter.

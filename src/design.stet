@@ -16,7 +16,8 @@ pub data Gown {
   lace: List<Lace>,
 }
 
-// A mistake in a gown's description, which would otherwise lead to a wrong answer.
+// A mistake in a gown's description, which would otherwise lead to a wrong answer. A name is
+// repeated even if it differs from an earlier one in the capitals A to Z, or spaces at either end.
 pub type BadGown =
   // With no sizes, it would look as if none of them fit.
   | empty_chart
@@ -81,13 +82,16 @@ fn Gown.lacks_length_for(self, place: Place) -> Bool {
     and not @seams.any(seam => seam.name == place.seam and seam.length is not none)
 }
 
+// Returns the first name that repeats an earlier one, as it's written. The capitals A to Z and any
+// spaces at either end make no difference.
 fn first_repeat(names: [Text]) -> Text? {
   claim (result is none) == every j in 0..names.size {
-    every i in 0..j { names[i] != names[j] }
+    every i in 0..j { not rules.is_same_name(names[i], names[j]) }
   }
 
-  for at, name in names {
-    if names[..at].has(name) { return name }
+  keys = names.map(name => name.trim_chars(" ").lower_ascii())
+  for at, key in keys {
+    if keys[..at].has(key) { return names[at] }
   }
 
   none
