@@ -23,7 +23,7 @@ test "the length is marked after the girth seams are closed, and lace over both 
     "Let out the back seam at the waist: 25 mm",
     "Fitting: try the basted seams",
     "Close the back seam",
-    "Fitting: mark the length",
+    "Fitting: mark the length (lace still off: all-over)",
     "Open the hem seam",
     "Lengthen the gown at the hem seam: 15 mm",
     "Close the hem seam",
@@ -69,7 +69,7 @@ test "a piece over a girth and the length keeps its place in each list, and hold
     "Fitting: try the basted seams",
     "Replace the bodice lace",
     "Replace the sash lace",
-    "Fitting: mark the length",
+    "Fitting: mark the length (lace still off: all-over)",
     "Lift the border lace",
     "Lift the edging lace",
     "Replace the edging lace",

@@ -1,5 +1,8 @@
 //! The owner's worked examples of choosing a cut, quoting the hem and marking it, on the sample gown.
-use stet_gown::{advise, stet, Advice, BadGown, Gown, Measurements, Quote, DEFAULT_SEARCH_STEPS};
+use stet_gown::{
+    advise, stet, Advice, BadGown, Gown, Lace, Level, Measurements, Place, Quote,
+    DEFAULT_SEARCH_STEPS,
+};
 use workroom::{report, sample_gown, WORKROOM};
 
 const SIZE_12: [u16; 3] = [940, 740, 1020];
@@ -90,7 +93,7 @@ fn lace_that_comes_off_for_the_length_changes_the_seam_for_the_bust() {
             ("Open the side seams", 1375),
             ("Let out the side seams at the bust: 5 mm left, 5 mm right", 2292),
             ("Close the side seams", 2292),
-            ("Fitting: mark the length", 3000),
+            ("Fitting: mark the length (lace still off: bodice)", 3000),
             ("Open the waist seam", 3667),
             ("Shorten the gown at the waist seam: 30 mm", 4125),
             ("Close the waist seam", 5500),
@@ -121,7 +124,7 @@ fn the_girth_is_basted_and_closed_before_the_length_is_marked() {
             "Fitting: try the basted seams",
             "Close the side seams",
             "Close the princess seams",
-            "Fitting: mark the length",
+            "Fitting: mark the length (lace still off: bodice)",
             "Open the waist seam",
             "Shorten the gown at the waist seam: 30 mm",
             "Close the waist seam",
@@ -355,6 +358,38 @@ fn a_quote_with_no_marking_has_its_lace_off_from_the_pinning_to_the_final_fittin
             "Close the waist seam",
             "Replace the bodice lace",
             "Fitting: try the finished gown",
+        ]
+    );
+}
+
+#[test]
+fn the_marking_names_each_piece_that_is_still_off_and_none_that_is_back_on() {
+    let mut gown = sample_gown();
+    gown.chart.retain(|size| size.name == "12");
+    gown.lace.push(Lace {
+        name: "belt".into(),
+        covers: vec![
+            Place { seam: "side".into(), level: Level::Bust },
+            Place { seam: "waist".into(), level: Level::Length },
+        ],
+        lift_minutes: 10,
+        replace_minutes: 20,
+    });
+
+    let quote = &try_on(&gown, [960, 740, 1040], Some(1450)).unwrap().ranked[0];
+    assert_eq!(summary(quote), ("12", Some("Standard"), 59709, 59709));
+    let mut steps = steps(quote);
+    steps.retain(|step| step.contains("lace"));
+    assert_eq!(
+        steps,
+        [
+            "Lift the bodice lace",
+            "Lift the skirt lace",
+            "Lift the belt lace",
+            "Replace the skirt lace",
+            "Fitting: mark the length (lace still off: bodice, belt)",
+            "Replace the belt lace",
+            "Replace the bodice lace",
         ]
     );
 }
