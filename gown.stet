@@ -164,6 +164,7 @@ spec fn is_sound(goal: Goal, gown: Gown, workroom: Workroom, quote: Quote) -> Bo
     and rules.closes_girths_first(gown.seams, work)
     and rules.alters_nothing_under_lace(gown, work)
     and rules.is_fitted_with_lace_on(gown, alterations, work)
+    and rules.tells_what_is_off(gown, quote.tasks)
     and rules.does_lace_together_unless_marked(work)
     and (every task in quote.tasks { rules.is_priced_right(gown, workroom, task) })
     and rules.pays_for_lace_once(gown, workroom, quote.tasks)

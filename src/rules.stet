@@ -567,6 +567,25 @@ pub spec fn is_fitted_with_lace_on(gown: Gown, alterations: [Alteration], work: 
   }
 }
 
+// The names of the pieces that are off once some of the work is done, in the gown's order.
+pub spec fn names_off(pieces: [Lace], done: [Work]) -> [Text] {
+  range_list(0, pieces.size).filter(at => is_off(done, at)).map(at => pieces[at].name)
+}
+
+pub spec fn marking_words(names: [Text]) -> [u8] {
+  if names.is_empty() { return "Fitting: mark the length" }
+  "Fitting: mark the length (lace still off: {names.join(", ")})"
+}
+
+// The fitting to mark the length names just the pieces that the tasks before it have left off.
+pub spec fn tells_what_is_off(gown: Gown, tasks: [Task]) -> Bool {
+  every j, task in tasks {
+    if task.work is :fitting(:marking) {
+      task.description.bytes == marking_words(names_off(gown.lace, work_of(tasks)[..j]))
+    }
+  }
+}
+
 // With no length to mark, only the pinning comes before the lace is lifted, and only the final
 // fitting comes after it's replaced.
 pub spec fn does_lace_together_unless_marked(work: [Work]) -> Bool {

@@ -295,12 +295,17 @@ fn Order.length_reason(self, size: ChartSize) -> Text? {
 }
 
 // What a ticket should say, since the sewer reads the words and not the numbers behind them.
-fn Order.wording(self, pick: Pick, work: Work) -> Text {
+fn Order.wording(self, quote: Quote, work: Work) -> Text {
+  pick = pick_of(quote)
   seams = @gown.seams.map(seam => "the {seam.name} seam{if seam.is_pair { "s" } else { "" }}")
   match work {
     :fitting(:pinning) => "Fitting: pin the changes"
     :fitting(:basted) => "Fitting: try the basted seams"
-    :fitting(:marking) => "Fitting: mark the length"
+    :fitting(:marking) => {
+      off = @gown.lace.filter(piece => @lies_over(quote, piece) == (true, true))
+      warning = " (lace still off: {off.map(piece => piece.name).join(", ")})"
+      "Fitting: mark the length{if off.is_empty() { "" } else { warning }}"
+    }
     :fitting(:final) => "Fitting: try the finished gown"
     :lift_lace(at) => "Lift the {@gown.lace[at].name} lace"
     :replace_lace(at) => "Replace the {@gown.lace[at].name} lace"
@@ -454,9 +459,7 @@ test "each piece of lace comes off and goes back along with the seams beneath it
 test "each task's words say what it does" (seed: u64) {
   order = each_order(seed)
   for quote in order.advice().ranked {
-    for task in quote.tasks {
-      expect task.description == order.wording(pick_of(quote), task.work)
-    }
+    for task in quote.tasks { expect task.description == order.wording(quote, task.work) }
   }
 }
 
