@@ -1,7 +1,7 @@
 # Notes
 
 ## Open questions
-- **Should a piece of lace over both a girth and a length alteration go back on for marking the length?** Here it doesn't, so the bride is still marked with that piece off. The ticket "Mark the length with the lace on" would have it lifted and replaced twice, but SPEC.md and rule 4 say once, and they outrank it. On the sample gown, 950, 740, 1020, 1450 is such a bride: the bodice lace covers both the side seams and the waist seam. Putting it back for her would take 150 more minutes, or $175.00. It's common: about two in five of the best quotes with that fitting had such a piece, for random brides on that gown. If that's wanted, is the second time charged?
+None.
 
 ## Rules that must always hold
 1. No seam is let out or lengthened by more than its spare fabric, or taken in or shortened past its limit.
@@ -17,6 +17,7 @@
 11. No seam is altered at a place while its lace is on, and all of the lace is on for the final fitting.
 12. In a quote with no fitting to mark the length, any lace is lifted straight after pinning, and goes back just before the final fitting.
 13. In a gown that's accepted, no two names in one list differ only in the capitals A to Z or in spaces at either end, and no lace names the length on a seam without a length section.
+14. The fitting to mark the length names just the pieces of lace that are off for it.
 
 ## Other rules
 - Every quote ends with a final fitting. Any alteration adds a pinning fitting, and a difference above the workroom's `baste_over_mm` at the bust, waist or hip adds a basted one. Altering both a girth and the length adds a fitting to mark the length.

@@ -35,7 +35,7 @@ Or size 14 Petite: $660.42
 ...
 ```
 
-If a girth is altered too, as for `940 740 1040 1330`, there's a fitting to mark the length, with the lace on. The exception is a piece that lies over both a girth and a length alteration, as the bodice lace does for `950 740 1020 1450`. A piece is only lifted and replaced once, so that one stays off.
+If a girth is altered too, as for `940 740 1040 1330`, there's a fitting to mark the length, with the lace on. The exception is a piece that lies over both a girth and a length alteration, as the bodice lace does for `950 740 1020 1450`. A piece is only lifted and replaced once, so that one stays off, and the task says so: "Fitting: mark the length (lace still off: bodice)".
 
 ## Call it
 Add `stet_gown = { path = "dist/rust" }` to your dependencies. There's one function, `advise`, and `cargo doc` describes each field.
@@ -147,6 +147,7 @@ The rules about lace go by the places that each piece lists in `covers`, and not
   4. The length: lifting its lace, opening, altering, closing, replacing its lace.
   5. The final fitting.
 - A piece over both a girth and a length alteration is lifted in step 2 and replaced in step 4, so it's off when the length is marked. All of the other lace is on for that fitting.
+- That fitting's words name just the pieces that are off for it, in the gown's order, as in "Fitting: mark the length (lace still off: bodice, belt)". With none off, they're "Fitting: mark the length".
 - Pieces that come off together are lifted in the order that they're listed, and those that go back together are replaced in reverse.
 - No seam is altered at a place while its lace is on, and all of the lace is on for the final fitting.
 - With no fitting to mark the length, all of the lifting comes straight after the pinning, and all of the replacing just before the final fitting.
@@ -155,7 +156,7 @@ It's also proved that no call runs forever.
 
 ## What's only tested or checked
 - **That the chosen seams are the cheapest,** when `is_cheapest` says so. That's tested against a model that tries every set in every cut, on random gowns of up to seven girth seams, three length seams, three cuts and eight pieces of lace, with small, lifelike and very large prices. The ranking and the choice of cut are proved of the prices that are quoted, so that the first size and its cut are the cheapest possible rests on this test too.
-- **The words** of a task, a refusal or a `BadGown`, and which mistake a `BadGown` names.
+- **The words** of any other task than the marking, a refusal or a `BadGown`, and which mistake a `BadGown` names.
 - **That no measurement is zero, and no length seam is a pair or changes a girth.** That's checked on every call, and Rust gets a `stet::Error::Call` with the reason.
 - **How long a call takes,** and the Rust caller. The timings above were measured by hand.
 - **That a call never panics.** Some indexes and sums are still checked at run time, and tests with the largest number in every field trip none of them. A sum of prices does overflow with a million pieces of lace, each at the largest minutes and rate. Rust then gets an error and no advice.

@@ -9,7 +9,7 @@ import ./src/labor { Workroom }
 import ./src/rules
 import ./src/seams { Seam, Shortfall, find_shortfall, total_room }
 import ./src/sizes { ChartSize, Cut, Differences, Goal, Length, Level, Measurements, Surcharge }
-import ./src/tasks { Task, list_work, to_task }
+import ./src/tasks { Task, list_work, to_tasks }
 
 // A size that can be altered to fit, in the cut with the lowest total.
 pub data Quote {
@@ -316,7 +316,7 @@ fn make_quote(
   choice = choose_sections(needs, gown, workroom, search_steps)
   alterations = fit(needs, gown.seams, choice.sections)
   is_basted = [needs.bust, needs.waist, needs.hip].any(mm => mm.abs() > workroom.baste_over_mm)
-  tasks = list_work(gown, alterations, is_basted).map(work => to_task(work, gown, workroom))
+  tasks = to_tasks(list_work(gown, alterations, is_basted), gown, workroom)
   prove rules.pays_for_lace_once(gown, workroom, tasks) by {
     prove every at, piece in gown.lace {
       rules.paid_for_lace(tasks, at)

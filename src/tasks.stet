@@ -3,6 +3,7 @@
 import ./alterations { Alteration }
 import ./design { Gown }
 import ./labor { HourlyRate, Minutes, Workroom, price }
+import ./lace { Lace }
 import ./rules
 import ./seams { Seam }
 
@@ -221,12 +222,24 @@ fn seams_to_open(gown: Gown, alterations: [Alteration]) -> List<Size> {
   seams
 }
 
-pub fn to_task(work: Work, gown: Gown, workroom: Workroom) -> Task {
+pub fn to_tasks(work: [Work], gown: Gown, workroom: Workroom) -> List<Task> {
+  claim rules.work_of(result) == work
+  claim every task in result { rules.is_priced_right(gown, workroom, task) }
+  claim rules.tells_what_is_off(gown, result)
+
+  List.filled_by(work.size, at => to_task(work[at], work[..at], gown, workroom))
+}
+
+// `done` is the work that comes before this task.
+fn to_task(work: Work, done: [Work], gown: Gown, workroom: Workroom) -> Task {
   claim result.work == work and rules.is_priced_right(gown, workroom, result)
+  claim if work is :fitting(:marking) {
+    result.description.bytes == rules.marking_words(rules.names_off(gown.lace, done))
+  }
 
   minutes = minutes_for(work, gown, workroom)
   price_cents = price(minutes, rate_for(work, workroom))
-  Task { work, description: describe(work, gown), minutes, price_cents }
+  Task { work, description: describe(work, done, gown), minutes, price_cents }
 }
 
 fn minutes_for(work: Work, gown: Gown, workroom: Workroom) -> Minutes {
@@ -252,11 +265,15 @@ fn rate_for(work: Work, workroom: Workroom) -> HourlyRate {
   }
 }
 
-fn describe(work: Work, gown: Gown) -> Text {
+fn describe(work: Work, done: [Work], gown: Gown) -> Text {
   match work {
     :fitting(:pinning) => "Fitting: pin the changes"
     :fitting(:basted) => "Fitting: try the basted seams"
-    :fitting(:marking) => "Fitting: mark the length"
+    :fitting(:marking) => {
+      off = names_off(gown.lace, done)
+      if off.is_empty() { return "Fitting: mark the length" }
+      "Fitting: mark the length (lace still off: {off.join(", ")})"
+    }
     :fitting(:final) => "Fitting: try the finished gown"
     :lift_lace(at) => "Lift the {gown.lace[at].name} lace"
     :replace_lace(at) => "Replace the {gown.lace[at].name} lace"
@@ -276,4 +293,28 @@ fn describe(work: Work, gown: Gown) -> Text {
       "{verb} {gown.seams[seam].label()} at the {level.name}: {amount}"
     }
   }
+}
+
+// Returns the names of the pieces that have been lifted and not yet replaced, in the gown's order.
+fn names_off(pieces: [Lace], done: [Work]) -> List<Text> {
+  claim result == rules.names_off(pieces, done)
+
+  var times_off = List.filled(pieces.size, 0)
+  for count, work in done {
+    invariant times_off.size == pieces.size and every at, times in times_off {
+      times == rules.lifts(done[..count], at) - rules.replacements(done[..count], at)
+    }
+
+    if work is :lift_lace(at) { times_off[at] += 1 }
+    if work is :replace_lace(at) { times_off[at] -= 1 }
+  }
+
+  var names = List<Text>()
+  for at, piece in pieces {
+    invariant names == rules.names_off(pieces[..at], done)
+
+    if times_off[at] > 0 { names.push(piece.name) }
+  }
+
+  names
 }
