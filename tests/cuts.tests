@@ -29,9 +29,12 @@ test "with no length, no cut is chosen or charged" {
   expect quote.cut is none and quote.cut_surcharge_cents == 0 and quote.total_cents == 1500
 }
 
-test "of two cuts within the leeway, the cheaper wins, and then the earlier and not the nearer" {
+test "of two cuts within the leeway, the cheaper wins, then the nearer, then the earlier" {
   expect cut_chosen(1500, [cut("A", 1500, 1), cut("B", 1510)]) == "B"
-  expect cut_chosen(1500, [cut("A", 1490), cut("B", 1500)]) == "A"
+  expect cut_chosen(1500, [cut("A", 1490), cut("B", 1500)]) == "B"
+  expect cut_chosen(1500, [cut("A", 1506), cut("B", 1495)]) == "B"
+  expect cut_chosen(1500, [cut("A", 1495), cut("B", 1505)]) == "A"
+  expect cut_chosen(1500, [cut("A", 1505), cut("B", 1495)]) == "A"
 }
 
 test "a millimeter past the leeway, the whole difference has to be made up" {

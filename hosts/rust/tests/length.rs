@@ -1,6 +1,6 @@
 //! The owner's worked examples of choosing a cut, quoting the hem and marking it, on the sample gown.
 use stet_gown::{
-    advise, stet, Advice, BadGown, Gown, Lace, Level, Measurements, Place, Quote,
+    advise, stet, Advice, BadGown, Cut, Gown, Lace, Level, Measurements, Place, Quote,
     DEFAULT_SEARCH_STEPS,
 };
 use workroom::{report, sample_gown, WORKROOM};
@@ -392,4 +392,18 @@ fn the_marking_names_each_piece_that_is_still_off_and_none_that_is_back_on() {
             "Replace the bodice lace",
         ]
     );
+}
+
+#[test]
+fn of_two_cuts_within_the_leeway_the_cheaper_wins_then_the_nearer_then_the_earlier() {
+    for (surcharge_cents, length, cut) in
+        [(0, 1490, "B"), (0, 1486, "B"), (0, 1485, "A"), (0, 1480, "A"), (100, 1490, "A")]
+    {
+        let cuts = vec![
+            Cut { name: "A".into(), fits_mm: 1480, surcharge_cents: 0 },
+            Cut { name: "B".into(), fits_mm: 1490, surcharge_cents },
+        ];
+        let advice = try_on(&Gown { cuts, ..sample_gown() }, SIZE_12, Some(length)).unwrap();
+        assert_eq!(summary(&advice.ranked[0]), ("12", Some(cut), 3000, 3000), "for {length}");
+    }
 }
