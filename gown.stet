@@ -187,6 +187,14 @@ spec fn lead_over(goal: Goal, a: Quote, b: Quote) -> Int {
   rules.mm_to_let_out(second) - rules.mm_to_let_out(first)
 }
 
+// The same for two cuts of one size, where a tie goes to the one that's nearer her length.
+spec fn lead_over_cut(goal: Goal, a: Quote, b: Quote) -> Int {
+  lead = lead_over(goal, a, b)
+  if lead != 0 { return lead }
+
+  rules.mm_from_her_length(goal, b.cut) - rules.mm_from_her_length(goal, a.cut)
+}
+
 // A tie between sizes goes to the earlier place in the chart.
 spec fn ranks_ahead(goal: Goal, chart: [ChartSize], a: Quote, b: Quote) -> Bool {
   lead_over(goal, a, b) > 0 or lead_over(goal, a, b) == 0 and appears_before(chart, a.size, b.size)
@@ -229,7 +237,7 @@ spec fn beats_other_cuts(
     if (cut is none) == (goal.length is none)
         and rules.can_fit(rules.needs_of(goal, quote.size, cut), gown.seams)
         and make_quote(goal, quote.size, cut, gown, workroom, search_steps) returns other {
-      lead = lead_over(goal, quote, other)
+      lead = lead_over_cut(goal, quote, other)
       (lead > 0 or lead == 0 and (cut == quote.cut or appears_before(cuts, quote.cut, cut)))
         and (other.is_cheapest or not quote.is_cheapest)
     }
@@ -269,7 +277,8 @@ fn quote_best_cut(
 spec fn is_best_of(goal: Goal, quotes: [Quote], best: Quote) -> Bool {
   best.is_cheapest == (every quote in quotes { quote.is_cheapest }) and any at, quote in quotes {
     best == Quote { ..quote, is_cheapest: best.is_cheapest } and every i, other in quotes {
-      lead_over(goal, quote, other) > 0 or lead_over(goal, quote, other) == 0 and at <= i
+      lead = lead_over_cut(goal, quote, other)
+      lead > 0 or lead == 0 and at <= i
     }
   }
 }

@@ -29,6 +29,15 @@ pub spec fn needed_length_mm(goal: Goal, cut: Cut?) -> Int {
   0
 }
 
+// How far a cut is from the bride's length as it comes, even if that's within the leeway.
+pub spec fn mm_from_her_length(goal: Goal, cut: Cut?) -> Int {
+  if goal.length is some(length) and cut is some(chosen) {
+    return max(Int(length) - chosen.fits_mm, Int(chosen.fits_mm) - length)
+  }
+
+  0
+}
+
 // The choices of cut. If the bride gives no length, the only one is to have none.
 pub spec fn cuts_for(goal: Goal, gown: Gown) -> [Cut?] {
   if goal.length is none { [none] } else { gown.cuts.map(cut => some(cut)) }

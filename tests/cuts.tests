@@ -84,3 +84,21 @@ test "a quote isn't called cheapest if the search of another cut was cut short" 
   quote = advise(body(900, 700, 1000), gown, workroom, search_steps, length: 1500).ranked[0]
   expect quote.cut?.name == "Tall" and quote.is_cheapest == (search_steps > 0)
 }
+
+// These are close together, so that several are within the leeway and many cost the same.
+type NearLength = Length where 1488 <= it <= 1512
+
+test "a bride isn't sent a cut if another costs no more and is nearer her length" (
+  offered: List<(NearLength, Bool)>,
+) {
+  cuts = List.filled_by(offered.size, at => {
+    (fits_mm, is_free) = offered[at]
+    cut("{at}", fits_mm, if is_free { 0 } else { 100 })
+  })
+
+  quote = advice_for(1500, cuts + [cut("far", 1600)], [length_seam("hem", 20)]).ranked[0]
+  chosen = quote.cut else panic("a length needs a cut")
+  for other in cuts.filter(each => each.surcharge_cents <= chosen.surcharge_cents) {
+    expect (Int(chosen.fits_mm) - 1500).abs() <= (Int(other.fits_mm) - 1500).abs()
+  }
+}

@@ -258,9 +258,12 @@ fn Pick.total(self, price: Int) -> Int {
 }
 
 // Returns every size and cut that can be made to fit, with its lowest price. The best comes first,
-// and the sort leaves ties in the order of the chart and then the cuts.
+// and the sorts leave ties in the order of the chart, then the nearer cut, and then the earlier.
 fn Order.offers(self) -> List<(Pick, Int)> {
-  picks = @gown.chart.flat_map(size => @picks(size))
+  picks = @gown.chart.flat_map(size => {
+    @picks(size).sorted_by(pick => (Int(pick.cut?.fits_mm else 0) - Int(@length else 0)).abs())
+  })
+
   picks
     .filter_map(pick => @lowest_price(pick).map(price => (pick, price)))
     .sorted_by(((pick, price)) => {

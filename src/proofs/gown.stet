@@ -20,11 +20,11 @@ proof fn best_stands_for_all(
   claim is_sound(goal, gown, workroom, best)
   claim any quote in quotes { quote.size == best.size and quote.cut == best.cut }
   claim every quote in quotes {
-    lead_over(goal, best, quote) >= 0 and (quote.is_cheapest or not best.is_cheapest)
+    lead_over_cut(goal, best, quote) >= 0 and (quote.is_cheapest or not best.is_cheapest)
   }
 
   claim every quote in quotes {
-    lead_over(goal, best, quote) > 0
+    lead_over_cut(goal, best, quote) > 0
       or quote.cut == best.cut
       or appears_before(cuts, best.cut, quote.cut)
   }
