@@ -125,7 +125,7 @@ The rules about lace go by the places that each piece lists in `covers`, and not
 - A refusal gives the millimeters needed and available at each girth that can't be reached. If no cut can reach her length, it ends with those figures for the cut that misses by the least, or the earlier of two that tie.
 - A quote has one of the gown's cuts if the bride gave her length, and none otherwise. Its total is its tasks' price plus the surcharges of its size and its cut.
 - No quote is ranked ahead of a lower total. At the same total, the size with fewer millimeters to change comes first, then the one that's let out and lengthened less, and then the earlier in the chart.
-- Each size is quoted in the cut for which the search found the lowest total. A tie goes by millimeters, as it does for sizes, and then to the earlier cut. `is_cheapest` is true only if the search reported that it finished in every cut that can reach her length.
+- Each size is quoted in the cut for which the search found the lowest total. A tie goes by millimeters, as it does for sizes, then to the cut that's nearer her length, even within the leeway, and then to the earlier cut. `is_cheapest` is true only if the search reported that it finished in every cut that can reach her length.
 - A gown is rejected as a `BadGown` just when its chart is empty, two sizes, two cuts, two seams or two pieces of lace share a name (ignoring the capitals A to Z and spaces at either end), its lace covers a seam that it doesn't have or names the length on a seam with no length section, or the bride gives a length and it has no cuts.
 
 **The alterations**

@@ -222,8 +222,8 @@ fn sort_best_first(edit quotes: List<Quote>, goal: Goal, chart: ProofOnly<[Chart
   quotes.sort_by(quote => rank(goal, quote))
 }
 
-// No cut that can be made to fit gets a better quote, and a tie goes to the earlier cut. The quote
-// is only called cheapest if the search finished in every one of them.
+// No cut that can be made to fit gets a better quote, and a tie goes to the nearer cut and then
+// the earlier. The quote is only called cheapest if the search finished in every one of them.
 spec fn beats_other_cuts(
   goal: Goal,
   cuts: [Cut?],
@@ -289,7 +289,9 @@ fn best_of(goal: Goal, quotes: [Quote]) -> Quote {
   proved require not quotes.is_empty()
   claim is_best_of(goal, quotes, result)
 
-  best = quotes.min_by(quote => rank(goal, quote)) else panic("some cut is in reach")
+  // Cuts within the leeway all need no change, so `rank` doesn't tell the nearer from the others.
+  best = quotes.min_by(quote => (rank(goal, quote), goal.length_beyond(quote.cut).abs()))
+    else panic("some cut is in reach")
   Quote { ..best, is_cheapest: quotes.all(quote => quote.is_cheapest) }
 }
 

@@ -62,8 +62,13 @@ pub fn Goal.differences(self, size: ChartSize, cut: Cut?) -> Differences {
 
 // The length is left alone if the bride didn't give hers, or if the cut is within the leeway.
 pub fn Goal.length_difference(self, cut: Cut?) -> Difference {
+  difference = @length_beyond(cut)
+  if difference.abs() <= @leeway_mm { 0 } else { difference }
+}
+
+// Returns how much longer the bride is than a cut, whatever the leeway.
+pub fn Goal.length_beyond(self, cut: Cut?) -> Difference {
   length = @length else return 0
   fits_mm = cut?.fits_mm else return 0
-  difference = Int(length) - fits_mm
-  if difference.abs() <= @leeway_mm { 0 } else { difference }
+  Int(length) - fits_mm
 }
