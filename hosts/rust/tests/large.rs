@@ -128,3 +128,27 @@ fn a_gown_too_large_to_search_still_gets_quotes_that_fit() {
         assert_eq!(girths, [BRIDE.bust, BRIDE.waist, BRIDE.hip].map(i64::from));
     }
 }
+
+fn total_in(size: &str, gown: &Gown, bride: &Measurements, search_steps: usize) -> i64 {
+    let mut gown = gown.clone();
+    gown.chart.retain(|each| each.name == size);
+    advise(bride, &gown, &WORKROOM, search_steps, None).unwrap().ranked[0].total_cents
+}
+
+#[test]
+fn the_default_search_costs_no_more_than_none() {
+    let (gown, bride) =
+        (paneled_gown(24, 60, 10), Measurements { bust: 965, waist: 729, hip: 1015 });
+    let [none, default] =
+        [0, DEFAULT_SEARCH_STEPS].map(|steps| total_in("8", &gown, &bride, steps));
+    assert!(default <= none && default <= 85265, "{none}, then {default}");
+}
+
+#[test]
+fn twice_the_default_search_costs_no_more_than_the_default() {
+    let (gown, bride) =
+        (paneled_gown(16, 60, 10), Measurements { bust: 1065, waist: 847, hip: 1113 });
+    let [default, twice] =
+        [1, 2].map(|times| total_in("15", &gown, &bride, times * DEFAULT_SEARCH_STEPS));
+    assert!(twice <= default, "{default}, then {twice}");
+}
