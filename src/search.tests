@@ -108,3 +108,16 @@ test "a search that's cut short still fills every gap, and says so" (seed: u64, 
   expect price is not none
   if solution.is_cheapest { expect price == cheapest_of_every_subset(puzzle) }
 }
+
+test "each step more leaves the price as it was, or lowers it" (seed: u64) {
+  puzzle = random_puzzle(seed)
+  var step_limit = 0, solution = solve(puzzle, 0)
+  while not solution.is_cheapest {
+    step_limit += 1
+    longer = solve(puzzle, step_limit)
+    expect price_of(puzzle, longer.chosen) is some(now)
+      and price_of(puzzle, solution.chosen) is some(before)
+      and now <= before
+    solution = longer
+  }
+}

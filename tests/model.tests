@@ -478,6 +478,20 @@ test "a quote that says it's the cheapest is, however short the search" (
   }
 }
 
+test "more search steps never raise a size's total" (seed: u64) {
+  order = each_order(seed)
+  var before = order.advice(0).ranked, search_steps = 1
+  while before.any(quote => not quote.is_cheapest) {
+    after = order.advice(search_steps).ranked
+    for quote in before {
+      expect after.any(each => each.size == quote.size and each.total_cents <= quote.total_cents)
+    }
+
+    before = after
+    search_steps *= 2
+  }
+}
+
 test "the random orders have both refusals and quotes with lace" {
   scale = each(Scale.all)
   var refused = 0, with_lace = 0
