@@ -18,6 +18,7 @@ None.
 12. In a quote with no fitting to mark the length, any lace is lifted straight after pinning, and goes back just before the final fitting.
 13. In a gown that's accepted, no two names in one list differ only in the capitals A to Z or in spaces at either end, and no lace names the length on a seam without a length section.
 14. The fitting to mark the length names just the pieces of lace that are off for it.
+15. With all else the same, more search steps never raise any size's total.
 
 ## Other rules
 - Every quote ends with a final fitting. Any alteration adds a pinning fitting, and a difference above the workroom's `baste_over_mm` at the bust, waist or hip adds a basted one. Altering both a girth and the length adds a fitting to mark the length.

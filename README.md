@@ -112,7 +112,7 @@ fn main() -> Result<(), Box<dyn std::error::Error>> {
 - The last argument is the bride's length. With `None`, no cut is chosen or charged.
 - A length seam is listed in `seams` with the others. It has only a `length` section, whose `take_in_limit_mm` limits shortening. Lace covers it at `Level::Length`, which is rejected on any other seam.
 - `spare_mm` is what a seam can add to the girth, counting both of its edges, or to the length. For a pair, it's for each of the two seams, while minutes are for both together.
-- Seams are chosen for the lowest price, counting the lace over them. `search_steps` limits that search, to about a tenth of a second for each size, or for each size in each cut that can reach her length. What counts is the number of entries in `seams`, so a pair counts once. Random gowns with up to ten entries took about 0.1 s or less for a whole chart of 20 sizes. The limit was reached for up to a tenth of the quotes with 12 entries, a quarter with 16, and most with 24. Such a quote still fits and has its true price, but its `is_cheapest` is false. It may cost hundreds of dollars more than it has to, and rank lower than it deserves. Those figures are for a bride with no length. With three cuts and two length seams, a call took three to four times as long.
+- Seams are chosen for the lowest price, counting the lace over them. `search_steps` limits that search, to about a tenth of a second for each size, or for each size in each cut that can reach her length. What counts is the number of entries in `seams`, so a pair counts once. Random gowns with up to ten entries took about 0.1 s or less for a whole chart of 20 sizes. The limit was reached for up to a tenth of the quotes with 12 entries, a quarter with 16, and most with 24. Such a quote still fits and has its true price, but its `is_cheapest` is false. It may cost hundreds of dollars more than it has to, and rank lower than it deserves. Those figures are for a bride with no length. With three cuts and two length seams, a call took three to four times as long. Trying again with more steps never gives a size a higher total.
 - The work outside the search isn't limited, and grows with the number of seams times the pieces of lace. With 1,000 seams and 3,000 pieces, it adds a tenth of a second for each size and cut.
 
 ## What's proved
@@ -156,6 +156,7 @@ It's also proved that no call runs forever.
 
 ## What's only tested or checked
 - **That the chosen seams are the cheapest,** when `is_cheapest` says so. That's tested against a model that tries every set in every cut, on random gowns of up to seven girth seams, three length seams, three cuts and eight pieces of lace, with small, lifelike and very large prices. The ranking and the choice of cut are proved of the prices that are quoted, so that the first size and its cut are the cheapest possible rests on this test too.
+- **That more steps never raise a size's total.** That's tested on the same random gowns, by doubling the steps until every search finishes.
 - **The words** of any other task than the marking, a refusal or a `BadGown`, and which mistake a `BadGown` names.
 - **That no measurement is zero, and no length seam is a pair or changes a girth.** That's checked on every call, and Rust gets a `stet::Error::Call` with the reason.
 - **How long a call takes,** and the Rust caller. The timings above were measured by hand.

@@ -63,23 +63,86 @@ pub spec fn is_needed(puzzle: Puzzle, chosen: [Size], at: Int) -> Bool {
   room_chosen(puzzle.candidates, chosen, candidate.gap) - candidate.room < gap
 }
 
-// Returns a solution that needs all of its candidates, however few steps it's given.
+// Returns a solution that needs all of its candidates, however few steps it's given. More steps
+// never give a dearer one, since the limit only decides where the same search stops.
 pub fn solve(puzzle: Puzzle, step_limit: Size) -> Solution {
   proved require is_solvable(puzzle)
   claim is_solution(puzzle, result.chosen)
   claim every at in result.chosen { is_needed(puzzle, result.chosen, at) }
 
-  var solution = branch_and_bound(puzzle, step_limit)
-  drop_needless(edit solution.chosen, puzzle)
-  solution
+  var search = Search.new(puzzle)
+
+  // `to_beat` is the lowest price of any solution as it was found, with nothing dropped.
+  var best = List<Size>(), to_beat: Int? = none, next = 0
+  loop {
+    // Once there's a solution, each pass either spends a step or takes back a choice.
+    decreases (
+      if to_beat is none { 1 + search.candidates.size - next } else { 0 },
+      max(step_limit - search.steps, 0),
+      search.chosen.size,
+    )
+    invariant search.is_of(puzzle)
+    invariant 0 <= next <= search.candidates.size and every at in search.chosen { at < next }
+
+    // Nothing is undone before the first solution, so the search can't end without one.
+    invariant if to_beat is none { search.can_finish(next) } else { is_solution(puzzle, best) }
+    invariant every at in best { is_needed(puzzle, best, at) }
+
+    spec start = search
+
+    if search.missing.all(amount => amount <= 0) {
+      if to_beat is not some(price) or search.price < price {
+        proof filled_is_solution(search, puzzle)
+        found = without_needless(search.chosen.map(at => search.order[at]), puzzle)
+
+        // An earlier solution may have had more to drop, and so still be the cheaper one.
+        if to_beat is none or puzzle.price(found) <= puzzle.price(best) { best = found }
+        to_beat = search.price
+      }
+    } else if search.find_useful(next) is some(at) {
+      // The first descent takes whatever is useful, so it always ends at a solution.
+      var is_promising = true
+      if to_beat is some(price) {
+        if search.steps >= step_limit { return Solution { chosen: best, is_cheapest: false } }
+        is_promising = search.least_price(at) is some(least) and least < price
+      }
+
+      if is_promising {
+        proof room_splits_at(search, next, at)
+        search.choose(at)
+        prove to_beat is none or start.steps < min(search.steps, step_limit)
+        next = at + 1
+        continue
+      }
+    }
+
+    prove to_beat is not none
+
+    // Go back to the latest choice, and try doing without it.
+    undone = search.undo() else return Solution { chosen: best, is_cheapest: true }
+    prove search.steps >= start.steps and search.chosen.size < start.chosen.size
+    next = undone + 1
+  }
 }
 
-// A later choice can make an earlier one needless. The search leaves that one in if it's free, or
-// if the steps run out first.
-fn drop_needless(edit chosen: List<Size>, puzzle: Puzzle) {
+fn Puzzle.price(self, chosen: [Size]) -> Int {
+  var price = 0, is_paid = List.filled(@overhead_prices.size, false)
+  for at in chosen {
+    price += @candidates[at].price
+    for overhead in @candidates[at].overheads {
+      if not is_paid[overhead] { price += @overhead_prices[overhead] }
+      is_paid[overhead] = true
+    }
+  }
+
+  price
+}
+
+// A later choice can make an earlier one needless.
+fn without_needless(take chosen: List<Size>, puzzle: Puzzle) -> List<Size> {
   proved require is_solution(puzzle, chosen)
-  claim is_solution(puzzle, chosen)
-  claim every at in chosen { is_needed(puzzle, chosen, at) }
+  claim is_solution(puzzle, result)
+  claim every at in result { is_needed(puzzle, result, at) }
 
   var surplus = puzzle.gaps.map(gap => -Int(gap))
   for done, at in chosen {
@@ -101,55 +164,8 @@ fn drop_needless(edit chosen: List<Size>, puzzle: Puzzle) {
       _ = chosen.remove(i)
     }
   }
-}
 
-fn branch_and_bound(puzzle: Puzzle, step_limit: Size) -> Solution {
-  proved require is_solvable(puzzle)
-  claim is_solution(puzzle, result.chosen)
-
-  var search = Search.new(puzzle)
-  var best = List<Size>(), best_price: Int? = none, next = 0
-  loop {
-    // Once there's a solution, each pass either spends a step or takes back a choice.
-    decreases (
-      if best_price is none { 1 + search.candidates.size - next } else { 0 },
-      max(step_limit - search.steps, 0),
-      search.chosen.size,
-    )
-    invariant search.is_of(puzzle)
-    invariant 0 <= next <= search.candidates.size and every at in search.chosen { at < next }
-
-    // Nothing is undone before the first solution, so the search can't end without one.
-    invariant if best_price is none { search.can_finish(next) } else { is_solution(puzzle, best) }
-
-    if search.missing.all(amount => amount <= 0) {
-      if best_price is not some(price) or search.price < price {
-        proof filled_is_solution(search, puzzle)
-        best = search.chosen.map(at => search.order[at])
-        best_price = search.price
-      }
-    } else if search.find_useful(next) is some(at) {
-      // The first descent takes whatever is useful, so it always ends at a solution.
-      var is_promising = true
-      if best_price is some(price) {
-        if search.steps >= step_limit { return Solution { chosen: best, is_cheapest: false } }
-        is_promising = search.least_price(at) is some(least) and least < price
-      }
-
-      if is_promising {
-        proof room_splits_at(search, next, at)
-        search.choose(at)
-        next = at + 1
-        continue
-      }
-    }
-
-    prove best_price is not none
-
-    // Go back to the latest choice, and try doing without it.
-    undone = search.undo() else return Solution { chosen: best, is_cheapest: true }
-    next = undone + 1
-  }
+  chosen
 }
 
 // A partial solution.
