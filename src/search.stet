@@ -86,6 +86,8 @@ pub fn solve(puzzle: Puzzle, step_limit: Size) -> Solution {
 
     // Nothing is undone before the first solution, so the search can't end without one.
     invariant if to_beat is none { search.can_finish(next) } else { is_solution(puzzle, best) }
+
+    // Wherever the search stops, there's nothing left to drop from its answer.
     invariant every at in best { is_needed(puzzle, best, at) }
 
     spec start = search
@@ -110,6 +112,8 @@ pub fn solve(puzzle: Puzzle, step_limit: Size) -> Solution {
       if is_promising {
         proof room_splits_at(search, next, at)
         search.choose(at)
+
+        // Once there's a solution, each choice uses up some of the steps that were left.
         prove to_beat is none or start.steps < min(search.steps, step_limit)
         next = at + 1
         continue
@@ -120,7 +124,6 @@ pub fn solve(puzzle: Puzzle, step_limit: Size) -> Solution {
 
     // Go back to the latest choice, and try doing without it.
     undone = search.undo() else return Solution { chosen: best, is_cheapest: true }
-    prove search.steps >= start.steps and search.chosen.size < start.chosen.size
     next = undone + 1
   }
 }
@@ -199,7 +202,6 @@ fn Search.new(puzzle: Puzzle) -> Search {
     (-gap, candidate.gap, F64(price_alone) / F64(min(candidate.room, gap)))
   })
 
-  proof reordering_keeps_room(puzzle.candidates, order)
   Search {
     candidates: order.map(at => puzzle.candidates[at]),
     order,

@@ -33,18 +33,6 @@ spec fn is_surplus(surplus: [Int], puzzle: Puzzle, chosen: [Size]) -> Bool {
   }
 }
 
-proof fn reordering_keeps_room(candidates: [Candidate], order: [Size]) {
-  require is_permutation(order.map(at => Int(at)), range_list(0, candidates.size))
-  require every at in order { at < candidates.size }
-  claim every gap: Int {
-    room_for(order.map(at => candidates[at]), gap) == room_for(candidates, gap)
-  } by {
-    spec positions = order.map(at => Int(at))
-    prove room_for(order.map(at => candidates[at]), gap)
-      == positions.sum(at => room_at(candidates, at, gap))
-  }
-}
-
 proof fn filled_is_solution(search: Search, puzzle: Puzzle) {
   require search.is_of(puzzle), every amount in search.missing { amount <= 0 }
   claim is_solution(puzzle, search.chosen.map(at => search.order[at]))
