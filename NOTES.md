@@ -34,7 +34,7 @@ None.
 - In a quote with a fitting to mark the length, lace over a girth alteration is lifted after pinning, stays off for a basted fitting, and is replaced once the girth seams are all closed, before the marking. Lace over a length alteration is lifted after the marking, before any length seam is opened, and is replaced once those are all closed. A piece over both comes off with the girths' lace and goes back with the length's, and is the only kind that's off for the marking.
 - Pieces that come off together are lifted in the order that they're listed, and pieces that go back together are replaced in reverse. A piece that lies on top of another has to list the lower one's places too, if it must come off for them.
 - Each task is rounded to the nearest cent, with half a cent going up, before the tasks are added.
-- Each size is quoted in the cut with the lowest total. Of two cuts or two sizes with the same total, the one with fewer millimeters to change comes first, then the one that's let out and lengthened less, and then the earlier in its list. But of one size's cuts that still tie within the leeway, the nearer to her length comes before the earlier. Neither settles a tie between sizes.
+- Each size is quoted in the cut with the lowest total. Of two cuts or two sizes with the same total, the one with fewer millimeters to change comes first, then the one that's let out and lengthened less, and then the earlier in its list. But of one size's cuts that still tie within the leeway, the nearer to her length comes before the earlier. How near a cut is within the leeway, and its place in the list, never settle a tie between sizes.
 - If no cut can reach her length, each refusal ends with the cut that misses by the fewest millimeters, or the earlier of two that tie. The leeway doesn't count toward how far a cut misses.
 - Two cuts with one name are rejected, and so are two seams of either kind with one name, and a bride's length for a gown without cuts. A repeat is reported by the later name, as written. Only the space character is ignored at a name's ends, so a tab or a no-break space counts. Lace has to name its seam exactly, and tasks keep names as written.
 - There's no limit on how many sizes, cuts, seams or pieces of lace a gown has.

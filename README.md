@@ -157,7 +157,7 @@ It's also proved that no call runs forever.
 ## What's only tested or checked
 - **That the chosen seams are the cheapest,** when `is_cheapest` says so. That's tested against a model that tries every set in every cut, on random gowns of up to seven girth seams, three length seams, three cuts and eight pieces of lace, with small, lifelike and very large prices. The ranking and the choice of cut are proved of the prices that are quoted, so that the first size and its cut are the cheapest possible rests on this test too.
 - **That more steps never raise a size's total.** That's tested on the same random gowns, by doubling the steps until every search finishes.
-- **The words** of any other task than the marking, a refusal or a `BadGown`, and which mistake a `BadGown` names.
+- **The words** of a refusal, a `BadGown` or any task but marking the length, and which mistake a `BadGown` names.
 - **That no measurement is zero, and no length seam is a pair or changes a girth.** That's checked on every call, and Rust gets a `stet::Error::Call` with the reason.
 - **How long a call takes,** and the Rust caller. The timings above were measured by hand.
 - **That a call never panics.** Some indexes and sums are still checked at run time, and tests with the largest number in every field trip none of them. A sum of prices does overflow with a million pieces of lace, each at the largest minutes and rate. Rust then gets an error and no advice.

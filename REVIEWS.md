@@ -1,4 +1,5 @@
 # Reviews
+None of the questions below is still open. The first review's 1 and 2, and the second's 1, 2 and 6, led to changes, and NOTES.md has today's rules. The owner closed the others as they stand.
 
 ## 2027-01-06, of 81f7913
 **No bug found.** A bride is given as bust, waist, hip and length, on the caller's sample gown and workroom unless another is named.

@@ -43,7 +43,8 @@ pub data Advice {
 export const default_search_steps: Size = 50_000_000
 
 // Tries each of the gown's sizes on the bride, and each of its cuts if she gives her `length`.
-// `search_steps` limits the search for the cheapest seams to alter in each size and cut.
+// `search_steps` limits the search for the cheapest seams to alter in each size and cut. More
+// steps never give a size a higher total.
 export fn advise(
   bride: Measurements,
   gown: Gown,
