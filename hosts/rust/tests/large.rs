@@ -1,7 +1,7 @@
 //! Runs gowns that are more elaborate than real ones, where the search has the most to do.
 use stet_gown::{
-    advise, Alteration, Change, ChartSize, Cut, Gown, Lace, Level, Measurements, Place, Seam,
-    Section, Work, DEFAULT_SEARCH_STEPS,
+    advise, Alteration, Change, ChartSize, Cut, Gown, Lace, Level, Measurements, Place, Quote,
+    Seam, Section, Work, DEFAULT_SEARCH_STEPS,
 };
 use workroom::{sample_gown, WORKROOM};
 
@@ -129,10 +129,10 @@ fn a_gown_too_large_to_search_still_gets_quotes_that_fit() {
     }
 }
 
-fn total_in(size: &str, gown: &Gown, bride: &Measurements, search_steps: usize) -> i64 {
+fn quote_in(size: &str, gown: &Gown, bride: &Measurements, search_steps: usize) -> Quote {
     let mut gown = gown.clone();
     gown.chart.retain(|each| each.name == size);
-    advise(bride, &gown, &WORKROOM, search_steps, None).unwrap().ranked[0].total_cents
+    advise(bride, &gown, &WORKROOM, search_steps, None).unwrap().ranked.remove(0)
 }
 
 #[test]
@@ -140,8 +140,9 @@ fn the_default_search_costs_no_more_than_none() {
     let (gown, bride) =
         (paneled_gown(24, 60, 10), Measurements { bust: 965, waist: 729, hip: 1015 });
     let [none, default] =
-        [0, DEFAULT_SEARCH_STEPS].map(|steps| total_in("8", &gown, &bride, steps));
-    assert!(default <= none && default <= 85265, "{none}, then {default}");
+        [0, DEFAULT_SEARCH_STEPS].map(|steps| quote_in("8", &gown, &bride, steps));
+    assert_eq!((none.total_cents, default.total_cents), (85265, 82974));
+    assert!(!none.is_cheapest && !default.is_cheapest);
 }
 
 #[test]
@@ -149,6 +150,6 @@ fn twice_the_default_search_costs_no_more_than_the_default() {
     let (gown, bride) =
         (paneled_gown(16, 60, 10), Measurements { bust: 1065, waist: 847, hip: 1113 });
     let [default, twice] =
-        [1, 2].map(|times| total_in("15", &gown, &bride, times * DEFAULT_SEARCH_STEPS));
+        [1, 2].map(|times| quote_in("15", &gown, &bride, times * DEFAULT_SEARCH_STEPS).total_cents);
     assert!(twice <= default, "{default}, then {twice}");
 }

@@ -407,3 +407,67 @@ fn of_two_cuts_within_the_leeway_the_cheaper_wins_then_the_nearer_then_the_earli
         assert_eq!(summary(&advice.ranked[0]), ("12", Some(cut), 3000, 3000), "for {length}");
     }
 }
+
+#[test]
+fn the_report_says_what_might_cost_less_if_the_search_was_cut_short() {
+    let with_no_steps = |[bust, waist, hip]: [u16; 3], length| {
+        let bride = Measurements { bust, waist, hip };
+        report(&advise(&bride, &sample_gown(), &WORKROOM, 0, length).unwrap())
+    };
+
+    let text = with_no_steps([940, 765, 1010], None);
+    assert_eq!(text.lines().next(), Some("Order size 12: $422.92 (other seams might cost less)"));
+    assert!(text.lines().any(|line| line == "Or size 14: $534.59 (other seams might cost less)"));
+    assert_eq!(
+        with_no_steps(SIZE_12, Some(1375)).lines().next(),
+        Some("Order size 12 Petite: $417.92 (another cut or other seams might cost less)")
+    );
+}
+
+#[test]
+fn a_top_piece_that_lists_the_places_beneath_it_comes_off_first_and_goes_back_last() {
+    let mut gown = sample_gown();
+    let covers = gown.lace[0].covers.clone();
+    gown.lace
+        .insert(0, Lace { name: "motif".into(), covers, lift_minutes: 5, replace_minutes: 10 });
+
+    let quote = &try_on(&gown, [950, 740, 1020], Some(1450)).unwrap().ranked[0];
+    assert_eq!(summary(quote), ("12", Some("Standard"), 47501, 47501));
+    let mut steps = steps(quote);
+    steps.retain(|step| step.contains("lace"));
+    assert_eq!(
+        steps,
+        [
+            "Lift the motif lace",
+            "Lift the bodice lace",
+            "Fitting: mark the length (lace still off: motif, bodice)",
+            "Replace the bodice lace",
+            "Replace the motif lace",
+        ]
+    );
+}
+
+#[test]
+fn a_hem_with_no_limit_takes_even_a_length_that_was_typed_in_centimeters() {
+    let quote = &ranked(SIZE_12, 148)[0];
+    assert_eq!(summary(quote), ("12", Some("Standard"), 57500, 57500));
+    assert!(steps(quote).contains(&"Shorten the gown at the hem seam: 1332 mm"));
+}
+
+#[test]
+fn the_longest_length_in_reach_takes_all_of_the_spare_fabric() {
+    let quote = &ranked(SIZE_12, 1590)[0];
+    assert_eq!(summary(quote), ("12", Some("Tall"), 88292, 103292));
+    assert!(steps(quote).contains(&"Lengthen the gown at the hem seam: 20 mm"));
+    assert!(steps(quote).contains(&"Lengthen the gown at the waist seam: 10 mm"));
+}
+
+#[test]
+fn only_a_girth_above_the_limit_adds_a_basted_fitting_however_much_the_length_changes() {
+    for (waist, is_basted, cents) in [(765, false, 93583), (766, true, 96583)] {
+        let quote = &ranked([940, waist, 1020], 1330)[0];
+        assert_eq!(summary(quote), ("12", Some("Standard"), cents, cents));
+        assert!(steps(quote).contains(&"Shorten the gown at the hem seam: 150 mm"));
+        assert_eq!(steps(quote).contains(&"Fitting: try the basted seams"), is_basted);
+    }
+}

@@ -4,6 +4,7 @@ use stet_gown::{
 };
 use workroom::{sample_gown, WORKROOM};
 
+const BODICE: usize = 0;
 const SKIRT: usize = 1;
 const BORDER: usize = 2;
 
@@ -79,4 +80,20 @@ fn a_copy_of_a_piece_of_lace_is_rejected() {
     let mut gown = in_size_12();
     gown.lace.push(Lace { name: "Skirt".into(), ..gown.lace[SKIRT].clone() });
     assert_eq!(try_on(&gown, 1080, None).unwrap_err(), "two pieces of lace are named 'Skirt'");
+}
+
+#[test]
+fn of_several_mistakes_the_kind_decides_which_is_reported() {
+    let mut gown = with_lace_over(BODICE, &["side"], Level::Length);
+    gown.lace[BORDER].covers = vec![Place { seam: "hme".into(), level: Level::Length }];
+    assert_eq!(
+        try_on(&gown, 1020, None).unwrap_err(),
+        "the lace 'border' covers 'hme', but no seam has that name"
+    );
+
+    gown.seams.push(gown.seams[0].clone());
+    assert_eq!(try_on(&gown, 1020, None).unwrap_err(), "two seams are named 'side'");
+
+    gown.cuts.push(gown.cuts[2].clone());
+    assert_eq!(try_on(&gown, 1020, None).unwrap_err(), "two cuts are named 'Tall'");
 }
