@@ -494,17 +494,40 @@ pub spec fn is_over_length(gown: Gown, alterations: [Alteration], at: Int) -> Bo
   }
 }
 
-pub spec fn stage(gown: Gown, alterations: [Alteration], work: Work) -> Int {
+// The stages of the work, from first to last. A quote skips those that it has no work in.
+pub spec type Stage =
+  | pinning
+  | girth_lifting
+  | girth_opening
+  | girth_altering
+  | basted_fitting
+  | girth_closing
+  | girth_replacing
+  | marking
+  | length_lifting
+  | length_opening
+  | length_altering
+  | length_closing
+  | length_replacing
+  | final_fitting
+
+pub spec fn Stage.is_before(self, other: Stage) -> Bool { Int(self) < Int(other) }
+
+// A piece that lies over both a girth and the length comes off with the girths' lace, and goes back
+// with the length's.
+pub spec fn stage(gown: Gown, alterations: [Alteration], work: Work) -> Stage {
   match work {
-    :fitting(:pinning) => 1
-    :lift_lace(at) => if is_over_girth(gown, alterations, at) { 2 } else { 9 }
-    :open_seam(at) => if is_length_seam(gown.seams, at) { 10 } else { 3 }
-    :alter(alteration) => if alteration.level == :length { 11 } else { 4 }
-    :fitting(:basted) => 5
-    :close_seam(at) => if is_length_seam(gown.seams, at) { 12 } else { 6 }
-    :replace_lace(at) => if is_over_length(gown, alterations, at) { 13 } else { 7 }
-    :fitting(:marking) => 8
-    :fitting(:final) => 14
+    :fitting(:pinning) => :pinning
+    :lift_lace(at) if is_over_girth(gown, alterations, at) => :girth_lifting
+    :lift_lace(_) => :length_lifting
+    :open_seam(at) => if is_length_seam(gown.seams, at) { :length_opening } else { :girth_opening }
+    :alter(each) => if each.level == :length { :length_altering } else { :girth_altering }
+    :fitting(:basted) => :basted_fitting
+    :close_seam(at) => if is_length_seam(gown.seams, at) { :length_closing } else { :girth_closing }
+    :replace_lace(at) if is_over_length(gown, alterations, at) => :length_replacing
+    :replace_lace(_) => :girth_replacing
+    :fitting(:marking) => :marking
+    :fitting(:final) => :final_fitting
   }
 }
 
@@ -517,7 +540,7 @@ pub spec fn keeps_layers(first: Work, second: Work) -> Bool {
 
 pub spec fn may_precede(gown: Gown, alterations: [Alteration], first: Work, second: Work) -> Bool {
   (earlier, later) = (stage(gown, alterations, first), stage(gown, alterations, second))
-  earlier < later or earlier == later and keeps_layers(first, second)
+  earlier.is_before(later) or earlier == later and keeps_layers(first, second)
 }
 
 pub spec fn is_in_order(gown: Gown, alterations: [Alteration], work: [Work]) -> Bool {

@@ -47,7 +47,7 @@ pub fn list_work(gown: Gown, alterations: [Alteration], is_basted: Bool) -> List
   final: List<Work> = [:fitting(:final)]
 
   proof rules.counts_add_up(pinning, middle, final)
-  proof rules.stages_join(gown, alterations, pinning, middle, final, 2, 13)
+  proof rules.stages_join(gown, alterations, pinning, middle, final)
   proof rules.order_clears_the_lace(gown, alterations, pinning + middle + final)
   pinning + middle + final
 }
@@ -65,10 +65,10 @@ fn seam_work(gown: Gown, alterations: [Alteration], is_basted: Bool) -> List<Wor
   claim rules.alterations_of(result) == alterations
   claim rules.charges_lace_once(gown, alterations, result)
   claim rules.opens_seams_once(gown, alterations, result)
-  claim rules.fills_stages(gown, alterations, result, 2, 13)
+  claim rules.fills_stages(gown, alterations, result, :girth_lifting, :length_replacing)
   claim rules.needs_marking(alterations)
-    or rules.fills_stages(gown, alterations, result, 2, 7)
-    or rules.fills_stages(gown, alterations, result, 9, 13)
+    or rules.fills_stages(gown, alterations, result, :girth_lifting, :girth_replacing)
+    or rules.fills_stages(gown, alterations, result, :length_lifting, :length_replacing)
   claim rules.fittings(result, :pinning) == 0 and rules.fittings(result, :final) == 0
   claim rules.fittings(result, :basted) == if is_basted { 1 } else { 0 }
   claim rules.fittings(result, :marking) == if rules.needs_marking(alterations) { 1 } else { 0 }
@@ -89,10 +89,14 @@ fn seam_work(gown: Gown, alterations: [Alteration], is_basted: Bool) -> List<Wor
   marking = fitting_if(not girth.is_empty() and not length.is_empty(), :marking)
   on_length = with_lace(length_only, length_seams, over_length)
 
-  proof rules.lace_goes_around(gown, alterations, over_girth, girth_seams, girth_only, 3, 6)
-  proof rules.lace_goes_around(gown, alterations, length_only, length_seams, over_length, 10, 12)
+  proof rules.lace_goes_around(
+    gown, alterations, over_girth, girth_seams, girth_only, :girth_lifting, :girth_replacing,
+  )
+  proof rules.lace_goes_around(
+    gown, alterations, length_only, length_seams, over_length, :length_lifting, :length_replacing,
+  )
   proof rules.counts_add_up(on_girth, marking, on_length)
-  proof rules.stages_join(gown, alterations, on_girth, marking, on_length, 8, 8)
+  proof rules.stages_join(gown, alterations, on_girth, marking, on_length)
 
   // With no marking, one of the two parts has no work at all.
   prove if girth.is_empty() { over_girth.is_empty() }
@@ -138,11 +142,15 @@ fn sewing(gown: Gown, alterations: [Alteration], is_basted: Bool) -> List<Work> 
   }
 
   claim if rules.are_on_girth(gown.seams, alterations) {
-    every all: [Alteration] { rules.fills_stages(gown, all, result, 3, 6) }
+    every all: [Alteration] {
+      rules.fills_stages(gown, all, result, :girth_opening, :girth_closing)
+    }
   }
 
   claim if rules.are_on_length(gown.seams, alterations) and not is_basted {
-    every all: [Alteration] { rules.fills_stages(gown, all, result, 10, 12) }
+    every all: [Alteration] {
+      rules.fills_stages(gown, all, result, :length_opening, :length_closing)
+    }
   }
 
   seams = seams_to_open(gown, alterations)

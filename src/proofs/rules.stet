@@ -8,14 +8,16 @@ pub spec fn has_no_lace(work: [Work]) -> Bool {
   every at: Int { lifts(work, at) == 0 and replacements(work, at) == 0 }
 }
 
+// The work is in order, and none of it is before the stage `first` or after the stage `last`.
 pub spec fn fills_stages(
   gown: Gown,
   all: [Alteration],
   work: [Work],
-  first: Int,
-  last: Int,
+  first: Stage,
+  last: Stage,
 ) -> Bool {
-  is_in_order(gown, all, work) and every each in work { first <= stage(gown, all, each) <= last }
+  is_in_order(gown, all, work)
+    and every each in work { Int(first) <= Int(stage(gown, all, each)) <= Int(last) }
 }
 
 pub spec fn lifting(pieces: [Size]) -> [Work] { pieces.map(at => Work.lift_lace(at)) }
@@ -81,19 +83,17 @@ pub proof fn counts_add_up(a: [Work], b: [Work], c: [Work]) {
   }
 }
 
-pub proof fn stages_join(
-  gown: Gown,
-  all: [Alteration],
-  a: [Work],
-  b: [Work],
-  c: [Work],
-  first: Int,
-  last: Int,
-) {
-  require first <= last, fills_stages(gown, all, b, first, last)
-  require is_in_order(gown, all, a), every each in a { stage(gown, all, each) < first }
-  require is_in_order(gown, all, c), every each in c { stage(gown, all, each) > last }
+// Three parts that are each in order stay so when they're joined, if their stages don't overlap.
+pub proof fn stages_join(gown: Gown, all: [Alteration], a: [Work], b: [Work], c: [Work]) {
+  require is_in_order(gown, all, a), is_in_order(gown, all, b), is_in_order(gown, all, c)
+  require ends_before(gown, all, a, b), ends_before(gown, all, b, c), ends_before(gown, all, a, c)
   claim is_in_order(gown, all, a + b + c)
+}
+
+pub spec fn ends_before(gown: Gown, all: [Alteration], earlier: [Work], later: [Work]) -> Bool {
+  every first in earlier {
+    every second in later { stage(gown, all, first).is_before(stage(gown, all, second)) }
+  }
 }
 
 // Lace takes the stages on either side of the work on its seams.
@@ -103,16 +103,17 @@ pub proof fn lace_goes_around(
   to_lift: [Size],
   on_seams: [Work],
   to_replace: [Size],
-  first: Int,
-  last: Int,
+  first: Stage,
+  last: Stage,
 ) {
-  require first <= last, fills_stages(gown, all, on_seams, first, last)
+  require first.is_before(last), is_in_order(gown, all, on_seams)
+  require every each in on_seams { Int(first) < Int(stage(gown, all, each)) < Int(last) }
   require is_rising(to_lift), is_rising(to_replace)
-  require every at in to_lift { stage(gown, all, :lift_lace(at)) == first - 1 }
-  require every at in to_replace { stage(gown, all, :replace_lace(at)) == last + 1 }
+  require every at in to_lift { stage(gown, all, :lift_lace(at)) == first }
+  require every at in to_replace { stage(gown, all, :replace_lace(at)) == last }
 
   spec work = lifting(to_lift) + on_seams + replacing(to_replace)
-  claim fills_stages(gown, all, work, first - 1, last + 1)
+  claim fills_stages(gown, all, work, first, last)
 }
 
 // Whether a piece is off during a fitting or the work on a seam follows from their stages.
@@ -122,8 +123,8 @@ proof fn off_between_stages(gown: Gown, all: [Alteration], work: [Work], j: Int,
   require not (work[j] is :lift_lace(_) | :replace_lace(_))
 
   spec now = stage(gown, all, work[j])
-  spec is_lifted = now > if is_over_girth(gown, all, at) { 2 } else { 9 }
-  spec is_replaced = now > if is_over_length(gown, all, at) { 13 } else { 7 }
+  spec is_lifted = stage(gown, all, :lift_lace(at)).is_before(now)
+  spec is_replaced = stage(gown, all, :replace_lace(at)).is_before(now)
   claim is_off(work[..j], at)
     == (lifts_needed(gown.seams, all, gown.lace[at]) == 1 and is_lifted and not is_replaced)
 
