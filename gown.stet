@@ -9,7 +9,8 @@ import ./src/labor { Workroom }
 import ./src/rules
 import ./src/seams { Seam, Shortfall, find_shortfall, total_room }
 import ./src/sizes { ChartSize, Cut, Differences, Goal, Length, Level, Measurements, Surcharge }
-import ./src/tasks { Task, list_work, to_tasks }
+import ./src/tasks { Task, to_tasks }
+import ./src/work { list_work }
 
 // A size that can be altered to fit, in the cut with the lowest total.
 pub data Quote {

@@ -9,7 +9,8 @@ import ./labor { Minutes, Workroom }
 import ./lace { Lace, Place }
 import ./seams { Seam, Section, Shortfall }
 import ./sizes { ChartSize, Cut, Differences, Goal, Level }
-import ./tasks { Fitting, Task, Work }
+import ./tasks { Task }
+import ./work { Fitting, Work }
 
 pub spec fn needs_of(goal: Goal, size: ChartSize, cut: Cut?) -> Differences {
   Differences {

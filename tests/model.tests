@@ -9,7 +9,7 @@ import /src/labor { Workroom }
 import /src/lace { Lace, Place }
 import /src/seams { Seam, Section }
 import /src/sizes { ChartSize, Cut, Length, Level, Measurements }
-import /src/tasks { Fitting, Work }
+import /src/work { Fitting, Work }
 import ./samples { alterations_in, body }
 
 data Order { bride: Measurements, length: Length? = none, gown: Gown, workroom: Workroom }
