@@ -17,7 +17,7 @@ pub type Work =
   | close_seam(seam: Size)
   | replace_lace(piece: Size)
 
-// Returns the alterations with all the work that they cause, in the order that it's done.
+// Returns the alterations with all the work that they cause, in the order of `rules.Stage`.
 pub fn list_work(gown: Gown, alterations: [Alteration], is_basted: Bool) -> List<Work> {
   proved require rules.stays_within_fabric(gown.seams, alterations)
   proved require rules.has_length_last(alterations)
@@ -32,7 +32,7 @@ pub fn list_work(gown: Gown, alterations: [Alteration], is_basted: Bool) -> List
   claim rules.does_lace_together_unless_marked(result)
 
   pinning = fitting_if(not alterations.is_empty(), :pinning)
-  middle = seam_work(gown, alterations, is_basted)
+  middle = girths_then_length(gown, alterations, is_basted)
   final: List<Work> = [:fitting(:final)]
 
   proof rules.counts_add_up(pinning, middle, final)
@@ -45,9 +45,12 @@ fn fitting_if(is_needed: Bool, kind: Fitting) -> List<Work> {
   if is_needed { [:fitting(kind)] } else { [] }
 }
 
+// Returns all that comes between the pinning and the final fitting: the girths with their lace, the
+// marking, and then the length with its lace.
+//
 // The girths are finished first, since a hem can only be marked once the bodice sits right and the
 // lace is on. With no girth to alter, the pinning is enough.
-fn seam_work(gown: Gown, alterations: [Alteration], is_basted: Bool) -> List<Work> {
+fn girths_then_length(gown: Gown, alterations: [Alteration], is_basted: Bool) -> List<Work> {
   proved require rules.stays_within_fabric(gown.seams, alterations)
   proved require rules.has_length_last(alterations)
   proved require not is_basted or any each in alterations { each.level != :length }
@@ -120,7 +123,8 @@ fn with_lace(to_lift: [Size], on_seams: List<Work>, to_replace: [Size]) -> List<
   lifting + on_seams + replacing
 }
 
-// Opens the seams that some alterations need, makes those, and closes the seams again.
+// Opens the seams that some alterations need, makes those, and closes the seams again. If they're
+// basted, the bride tries them on before they're closed.
 fn sewing(gown: Gown, alterations: [Alteration], is_basted: Bool) -> List<Work> {
   claim rules.alterations_of(result) == alterations
   claim rules.opens_seams_once(gown, alterations, result)
@@ -145,11 +149,11 @@ fn sewing(gown: Gown, alterations: [Alteration], is_basted: Bool) -> List<Work> 
   seams = seams_to_open(gown, alterations)
   opening = seams.map(at => Work.open_seam(at))
   altering = alterations.map(alteration => Work.alter(alteration))
-  var closing = List<Work>()
-  if is_basted { closing.push(:fitting(:basted)) }
-  closing += seams.map(at => Work.close_seam(at))
+  basted_fitting = fitting_if(is_basted, :basted)
+  closing = seams.map(at => Work.close_seam(at))
 
-  proof rules.counts_add_up(opening, altering, closing)
+  proof rules.counts_add_up(opening, altering, basted_fitting)
+  proof rules.counts_add_up(opening + altering, basted_fitting, closing)
   prove rules.alterations_of(altering) == alterations
   prove every at: Int {
     rules.openings(opening, at) == seams.count(each => each == at)
@@ -165,9 +169,10 @@ fn sewing(gown: Gown, alterations: [Alteration], is_basted: Bool) -> List<Work> 
       and rules.openings(closing, at) == 0
   }
 
-  opening + altering + closing
+  opening + altering + basted_fitting + closing
 }
 
+// Returns the positions of the pieces that lie over any of the alterations, in the gown's order.
 fn lace_to_lift(gown: Gown, alterations: [Alteration]) -> List<Size> {
   proved require rules.stays_within_fabric(gown.seams, alterations)
   claim rules.is_rising(result)
