@@ -1,5 +1,6 @@
 // The terms in which the claims state NOTES.md's rules. They're only for proofs, and they call none
-// of the code that they judge.
+// of the code that they judge. `beats_other_cuts` judges the choice among `make_quote`'s quotes, so
+// it calls that to get them.
 
 part proofs/rules
 
@@ -7,6 +8,7 @@ import ./alterations { Alteration, Change }
 import ./design { Gown }
 import ./labor { Minutes, Workroom }
 import ./lace { Lace, Place }
+import ./quote { Quote, make_quote }
 import ./seams { Seam, Section, Shortfall }
 import ./sizes { ChartSize, Cut, Differences, Goal, Level }
 import ./tasks { Task }
@@ -634,5 +636,92 @@ pub spec fn does_lace_together_unless_marked(work: [Work]) -> Bool {
 pub spec fn is_rising(positions: [Size]) -> Bool {
   every j in 0..positions.size {
     every i in 0..j { positions[i] < positions[j] }
+  }
+}
+
+// All that has to be true of a quote.
+pub spec fn is_sound(goal: Goal, gown: Gown, workroom: Workroom, quote: Quote) -> Bool {
+  opaque
+  needs = needs_of(goal, quote.size, quote.cut)
+  work = work_of(quote.tasks)
+  alterations = alterations_of(work)
+  stays_within_fabric(gown.seams, alterations)
+    and makes_it_fit(needs, alterations)
+    and ends_at_her_length(goal, quote.cut, alterations)
+    and wastes_no_work(needs, alterations)
+    and needs_every_alteration(needs, gown.seams, alterations)
+    and shares_in_proportion(needs, gown.seams, alterations)
+    and charges_lace_once(gown, alterations, work)
+    and opens_seams_once(gown, alterations, work)
+    and has_its_fittings(alterations, needs_basting(needs, workroom), work)
+    and is_in_order(gown, alterations, work)
+    and closes_girths_first(gown.seams, work)
+    and alters_nothing_under_lace(gown, work)
+    and is_fitted_with_lace_on(gown, alterations, work)
+    and tells_what_is_off(gown, quote.tasks)
+    and does_lace_together_unless_marked(work)
+    and (every task in quote.tasks { is_priced_right(gown, workroom, task) })
+    and pays_for_lace_once(gown, workroom, quote.tasks)
+    and quote.price_cents == quote.tasks.sum(task => task.price_cents)
+    and quote.size_surcharge_cents == quote.size.surcharge_cents
+    and quote.cut_surcharge_cents == (quote.cut?.surcharge_cents else 0)
+    and quote.total_cents
+      == quote.price_cents + quote.size_surcharge_cents + quote.cut_surcharge_cents
+}
+
+// This is above 0 if `a` is the better quote, and 0 if they tie. The lower total wins. Then it's
+// the fewer millimeters to change, and the fewer to let out or lengthen.
+spec fn lead_over(goal: Goal, a: Quote, b: Quote) -> Int {
+  if a.total_cents != b.total_cents { return b.total_cents - a.total_cents }
+
+  (first, second) = (needs_of(goal, a.size, a.cut), needs_of(goal, b.size, b.cut))
+  more_change = mm_to_change(second) - mm_to_change(first)
+  if more_change != 0 { return more_change }
+
+  mm_to_let_out(second) - mm_to_let_out(first)
+}
+
+// The same for two cuts of one size, where a tie goes to the one that's nearer her length.
+spec fn lead_over_cut(goal: Goal, a: Quote, b: Quote) -> Int {
+  lead = lead_over(goal, a, b)
+  if lead != 0 { return lead }
+
+  mm_from_her_length(goal, b.cut) - mm_from_her_length(goal, a.cut)
+}
+
+// A tie between sizes goes to the earlier place in the chart.
+pub spec fn ranks_ahead(goal: Goal, chart: [ChartSize], a: Quote, b: Quote) -> Bool {
+  lead_over(goal, a, b) > 0 or lead_over(goal, a, b) == 0 and appears_before(chart, a.size, b.size)
+}
+
+// No cut that can be made to fit gets a better quote, and a tie goes to the nearer cut and then
+// the earlier. The quote is only called cheapest if the search finished in every one of them.
+pub spec fn beats_other_cuts(
+  goal: Goal,
+  cuts: [Cut?],
+  gown: Gown,
+  workroom: Workroom,
+  search_steps: Size,
+  quote: Quote,
+) -> Bool {
+  opaque
+  every cut in cuts {
+    if (cut is none) == (goal.length is none)
+        and can_fit(needs_of(goal, quote.size, cut), gown.seams)
+        and make_quote(goal, quote.size, cut, gown, workroom, search_steps) returns other {
+      lead = lead_over_cut(goal, quote, other)
+      (lead > 0 or lead == 0 and (cut == quote.cut or appears_before(cuts, quote.cut, cut)))
+        and (other.is_cheapest or not quote.is_cheapest)
+    }
+  }
+}
+
+// `best` is the first of the best quotes, and is called cheapest just if they all are.
+pub spec fn is_best_of(goal: Goal, quotes: [Quote], best: Quote) -> Bool {
+  best.is_cheapest == (every quote in quotes { quote.is_cheapest }) and any at, quote in quotes {
+    best == Quote { ..quote, is_cheapest: best.is_cheapest } and every i, other in quotes {
+      lead = lead_over_cut(goal, quote, other)
+      lead > 0 or lead == 0 and at <= i
+    }
   }
 }

@@ -1,6 +1,7 @@
-import /gown { Quote, advise }
+import /gown { advise }
 import /src/design { Gown }
 import /src/lace { Lace }
+import /src/quote { Quote }
 import /src/seams { Seam }
 import /src/sizes { Girth, Length, Level }
 import ./samples { alterations_in, body, cut, lace_over, length_seam, one_size, seam, workroom }

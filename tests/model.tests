@@ -2,11 +2,12 @@
 // sections and calls none of the library's functions.
 
 import random
-import /gown { Advice, Quote, advise, default_search_steps }
+import /gown { Advice, advise, default_search_steps }
 import /src/alterations { Alteration }
 import /src/design { Gown }
 import /src/labor { Workroom }
 import /src/lace { Lace, Place }
+import /src/quote { Quote }
 import /src/seams { Seam, Section }
 import /src/sizes { ChartSize, Cut, Length, Level, Measurements }
 import /src/work { Fitting, Work }

@@ -1,10 +1,10 @@
 // Gowns and brides that the tests share.
 
-import /gown { Quote }
 import /src/alterations { Alteration }
 import /src/design { Gown }
 import /src/labor { Workroom }
 import /src/lace { Lace, Place }
+import /src/quote { Quote }
 import /src/seams { Seam, Section }
 import /src/sizes { ChartSize, Cut, Girth, Length, Level, Measurements, Millimeters, Surcharge }
 

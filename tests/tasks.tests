@@ -1,5 +1,6 @@
-import /gown { Quote, advise }
+import /gown { advise }
 import /src/labor { Workroom, price }
+import /src/quote { Quote }
 import /src/sizes { Measurements }
 import ./samples { body, lace_over, one_size, seam, ticket, workroom }
 
