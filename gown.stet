@@ -1,14 +1,13 @@
 // Chooses the size and cut of a wedding gown to order, and plans its alterations.
 
+import ./src/cuts { missed_mm, quote_best_cut }
 import ./src/design { BadGown, Gown }
 import ./src/labor { Workroom }
-import ./src/quote { Quote, make_quote }
+import ./src/quote { Quote }
+import ./src/ranking { sort_best_first }
+import ./src/refusal { Refusal, find_shortfalls }
 import ./src/rules
-import ./src/seams { Seam, Shortfall, find_shortfall, total_room }
-import ./src/sizes { ChartSize, Cut, Differences, Goal, Length, Level, Measurements }
-
-// A size that can't be altered to fit, with each level that rules it out. The length comes last.
-pub data Refusal { size: ChartSize, shortfalls: List<Shortfall> }
+import ./src/sizes { Cut, Goal, Length, Measurements }
 
 pub data Advice {
   // The lowest total comes first, and is the size to order. This is empty if none will do.
@@ -122,85 +121,4 @@ export fn advise(
 
   sort_best_first(edit ranked, goal, proof_only(gown.chart))
   Advice { ranked, refused }
-}
-
-// Of two quotes with the same total, the closer one ranks first. After that it's the one that's let
-// out less, since letting out can show the old stitching, and uses up what's spare.
-fn rank(goal: Goal, quote: Quote) -> (Int, Int, Int) {
-  Differences { bust, waist, hip, length } = goal.differences(quote.size, quote.cut)
-  distance = bust.abs() + waist.abs() + hip.abs() + length.abs()
-  let_out = max(bust, 0) + max(waist, 0) + max(hip, 0) + max(length, 0)
-  (quote.total_cents, distance, let_out)
-}
-
-fn sort_best_first(edit quotes: List<Quote>, goal: Goal, chart: ProofOnly<[ChartSize]>) {
-  proved require every j in 0..quotes.size {
-    every i in 0..j { appears_before(chart, quotes[i].size, quotes[j].size) }
-  }
-
-  claim is_permutation(quotes, old quotes)
-  claim every j in 0..quotes.size {
-    every i in 0..j { rules.ranks_ahead(goal, chart, quotes[i], quotes[j]) }
-  }
-
-  quotes.sort_by(quote => rank(goal, quote))
-}
-
-fn quote_best_cut(
-  goal: Goal,
-  size: ChartSize,
-  cuts: [Cut?],
-  gown: Gown,
-  workroom: Workroom,
-  search_steps: Size,
-) -> Quote {
-  proved require every cut in cuts { (cut is none) == (goal.length is none) }
-  proved require rules.can_fit_in_some_cut(goal, size, cuts, gown.seams)
-  claim result.size == size
-    and cuts.has(result.cut)
-    and rules.is_sound(goal, gown, workroom, result)
-  claim rules.beats_other_cuts(goal, cuts, gown, workroom, search_steps, result)
-
-  in_reach = cuts.filter(cut => missed_mm(goal, cut, gown.seams) <= 0)
-  prove every cut in in_reach { rules.can_fit(rules.needs_of(goal, size, cut), gown.seams) }
-  prove every j in 0..in_reach.size {
-    every i in 0..j { appears_before(cuts, in_reach[i], in_reach[j]) }
-  }
-
-  quotes = in_reach.map(cut => make_quote(goal, size, cut, gown, workroom, search_steps))
-  best = best_of(goal, quotes)
-  proof rules.best_stands_for_all(goal, cuts, gown, workroom, quotes, best)
-  prove every cut in cuts {
-    if rules.can_fit(rules.needs_of(goal, size, cut), gown.seams) { in_reach.has(cut) }
-  }
-
-  best
-}
-
-// Picks among the quotes for one size's cuts. If any of their searches was cut short, that cut
-// might have cost less.
-fn best_of(goal: Goal, quotes: [Quote]) -> Quote {
-  proved require not quotes.is_empty()
-  claim rules.is_best_of(goal, quotes, result)
-
-  // Cuts within the leeway all need no change, so `rank` doesn't tell the nearer from the others.
-  best = quotes.min_by(quote => (rank(goal, quote), goal.length_beyond(quote.cut).abs()))
-    else panic("some cut is in reach")
-  Quote { ..best, is_cheapest: quotes.all(quote => quote.is_cheapest) }
-}
-
-// Returns how far the seams fall short of bringing a cut to the bride's length, or 0 or less if
-// they can do it.
-fn missed_mm(goal: Goal, cut: Cut?, seams: [Seam]) -> Int {
-  claim result == rules.missed_mm(goal, cut, seams)
-
-  difference = goal.length_difference(cut)
-  difference.abs() - total_room(seams, :length, difference)
-}
-
-fn find_shortfalls(needs: Differences, cut: Cut?, seams: [Seam]) -> List<Shortfall> {
-  claim result.is_empty() == rules.can_fit(needs, seams)
-  claim rules.explains_refusal(needs, cut, seams, result)
-
-  Level.all.filter_map(level => find_shortfall(seams, level, needs.at(level), cut))
 }

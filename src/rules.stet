@@ -9,7 +9,8 @@ import ./design { Gown }
 import ./labor { Minutes, Workroom }
 import ./lace { Lace, Place }
 import ./quote { Quote, make_quote }
-import ./seams { Seam, Section, Shortfall }
+import ./refusal { Shortfall }
+import ./seams { Seam, Section }
 import ./sizes { ChartSize, Cut, Differences, Goal, Level }
 import ./tasks { Task }
 import ./work { Fitting, Work }

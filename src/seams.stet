@@ -2,7 +2,7 @@
 
 import ./labor { Minutes }
 import ./rules
-import ./sizes { Cut, Difference, Level, Millimeters }
+import ./sizes { Difference, Level, Millimeters }
 
 // The part of a seam that crosses the bust, the waist or the hip. Its amounts are changes to the
 // gown's girth, so 10 mm to spare on both sides of the stitching is a `spare_mm` of 20. A length
@@ -63,54 +63,9 @@ pub fn Seam.room(self, level: Level, difference: Difference) -> Room {
   if @is_pair { 2 * one_seam } else { one_seam }
 }
 
-// A level at which all of the seams together can't make up the difference.
-pub data Shortfall {
-  level: Level,
-  // If the level is the length, this names the cut that comes nearest.
-  cut: Text? = none,
-  // Positive if the gown would have to be let out or lengthened, and negative if it would have to
-  // be taken in or shortened.
-  needed_mm: Int,
-  // How far the seams can move in that direction.
-  available_mm: Int,
-}
-
-Shortfall is Shown {
-  fn text(self) -> Text {
-    change = if @cut is some(name) {
-      "the {name} cut would have to be {if @needed_mm > 0 { "lengthened" } else { "shortened" }}"
-    } else {
-      "the {@level.name} would have to be {if @needed_mm > 0 { "let out" } else { "taken in" }}"
-    }
-
-    "{change} by {@needed_mm.abs()} mm, and the seams allow {@available_mm} mm"
-  }
-}
-
 // Returns how far all of the seams together can move in the direction of `difference`.
 pub fn total_room(seams: [Seam], level: Level, difference: Difference) -> Int {
   claim result == seams.sum(seam => rules.reach_mm(seam, level, difference))
 
   seams.sum(seam => seam.room(level, difference))
-}
-
-pub fn find_shortfall(
-  seams: [Seam],
-  level: Level,
-  difference: Difference,
-  cut: Cut?,
-) -> Shortfall? {
-  claim (result is none) == rules.can_reach(seams, level, difference)
-  claim if result is some(shortfall) {
-    shortfall.level == level and rules.is_true_shortfall(seams, difference, cut, shortfall)
-  }
-
-  available_mm = total_room(seams, level, difference)
-  if difference.abs() <= available_mm { return none }
-  Shortfall {
-    level,
-    cut: if level == :length { cut?.name } else { none },
-    needed_mm: difference,
-    available_mm,
-  }
 }

@@ -1,5 +1,6 @@
 import /gown { advise }
-import /src/seams { Seam, Section, Shortfall }
+import /src/refusal { Shortfall }
+import /src/seams { Seam, Section }
 import /src/sizes { Measurements }
 import ./samples { body, one_size, seam, workroom }
 
