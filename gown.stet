@@ -29,6 +29,8 @@ export fn advise(
   search_steps: Size = default_search_steps,
   length: Length? = none,
 ) -> Advice fails BadGown {
+  // The claims can't see the body's `goal` and `cuts`, so these are the same two values for them.
+  // They're worked out apart from the code's, so that a slip in either one fails the proof.
   spec wanted = Goal { girths: bride, length, leeway_mm: workroom.length_leeway_mm }
   spec offered = rules.cuts_for(wanted, gown)
 
@@ -49,10 +51,10 @@ export fn advise(
       == gown.chart.filter(size => not rules.can_fit_in_some_cut(wanted, size, offered, gown.seams))
   }
 
-  // The refusals give the figures for the cut that comes nearest.
+  // The refusals give the figures for the cut that misses by the least.
   claim if succeeds {
     any at, cut in offered {
-      rules.is_nearest_cut(wanted, offered, gown.seams, at) and every refusal in result.refused {
+      rules.misses_by_least(wanted, offered, gown.seams, at) and every refusal in result.refused {
         needs = rules.needs_of(wanted, refusal.size, cut)
         rules.explains_refusal(needs, cut, gown.seams, refusal.shortfalls)
       }
@@ -93,9 +95,10 @@ export fn advise(
   goal = Goal { girths: bride, length, leeway_mm: workroom.length_leeway_mm }
   cuts: List<Cut?> = if length is none { [none] } else { gown.cuts.map(cut => some(cut)) }
 
-  // A cut changes no girth, so the one nearest her length decides whether a size is refused.
-  nearest = cuts.find_min_by(cut => missed_mm(goal, cut, gown.seams)) else fail :no_cuts
-  prove cuts == offered and rules.is_nearest_cut(goal, cuts, gown.seams, nearest)
+  // A cut changes no girth, so the one that misses her length by the least decides whether a size
+  // is refused.
+  least_miss = cuts.find_min_by(cut => missed_mm(goal, cut, gown.seams)) else fail :no_cuts
+  prove cuts == offered and rules.misses_by_least(goal, cuts, gown.seams, least_miss)
 
   var ranked = List<Quote>(), refused = List<Refusal>()
   for at, size in gown.chart {
@@ -110,8 +113,9 @@ export fn advise(
       every i in 0..j { appears_before(gown.chart, ranked[i].size, ranked[j].size) }
     }
 
-    shortfalls = find_shortfalls(goal.differences(size, cuts[nearest]), cuts[nearest], gown.seams)
-    proof rules.nearest_cut_decides(goal, size, cuts, gown.seams, nearest)
+    needs = goal.differences(size, cuts[least_miss])
+    shortfalls = find_shortfalls(needs, cuts[least_miss], gown.seams)
+    proof rules.least_miss_decides(goal, size, cuts, gown.seams, least_miss)
     if shortfalls.is_empty() {
       ranked.push(quote_best_cut(goal, size, cuts, gown, workroom, search_steps))
     } else {

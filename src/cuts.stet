@@ -8,6 +8,7 @@ import ./rules
 import ./seams { Seam, total_room }
 import ./sizes { ChartSize, Cut, Goal }
 
+// Quotes a size in each cut that can reach the bride's length, and returns the best of those.
 pub fn quote_best_cut(
   goal: Goal,
   size: ChartSize,
@@ -45,9 +46,12 @@ fn best_of(goal: Goal, quotes: [Quote]) -> Quote {
   proved require not quotes.is_empty()
   claim rules.is_best_of(goal, quotes, result)
 
-  // Cuts within the leeway all need no change, so `rank` doesn't tell the nearer from the others.
-  best = quotes.min_by(quote => (rank(goal, quote), goal.length_beyond(quote.cut).abs()))
-    else panic("some cut is in reach")
+  // Cuts within the leeway all need no change, so `rank` doesn't tell which of them is nearer to
+  // her length as it comes.
+  best = quotes.min_by(quote => {
+    (rank(goal, quote), goal.length_difference_ignoring_leeway(quote.cut).abs())
+  }) else panic("some cut is in reach")
+
   Quote { ..best, is_cheapest: quotes.all(quote => quote.is_cheapest) }
 }
 
@@ -56,6 +60,6 @@ fn best_of(goal: Goal, quotes: [Quote]) -> Quote {
 pub fn missed_mm(goal: Goal, cut: Cut?, seams: [Seam]) -> Int {
   claim result == rules.missed_mm(goal, cut, seams)
 
-  difference = goal.length_difference(cut)
+  difference = goal.length_difference_with_leeway(cut)
   difference.abs() - total_room(seams, :length, difference)
 }

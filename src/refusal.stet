@@ -10,7 +10,8 @@ pub data Refusal { size: ChartSize, shortfalls: List<Shortfall> }
 // A level at which all of the seams together can't make up the difference.
 pub data Shortfall {
   level: Level,
-  // If the level is the length, this names the cut that comes nearest.
+  // If the level is the length, this names the cut that misses by the least once the seams have
+  // moved as far as they can. That may not be the cut that's nearest to her length as it comes.
   cut: Text? = none,
   // Positive if the gown would have to be let out or lengthened, and negative if it would have to
   // be taken in or shortened.

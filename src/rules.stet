@@ -244,7 +244,7 @@ pub spec fn missed_mm(goal: Goal, cut: Cut?, seams: [Seam]) -> Int {
 }
 
 // No cut misses by less than the one at `at`, and each earlier one misses by more.
-pub spec fn is_nearest_cut(goal: Goal, cuts: [Cut?], seams: [Seam], at: Int) -> Bool {
+pub spec fn misses_by_least(goal: Goal, cuts: [Cut?], seams: [Seam], at: Int) -> Bool {
   0 <= at < cuts.size and every i, cut in cuts {
     more = missed_mm(goal, cut, seams) - missed_mm(goal, cuts[at], seams)
     more > 0 or more == 0 and i >= at

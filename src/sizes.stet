@@ -56,18 +56,19 @@ pub fn Goal.differences(self, size: ChartSize, cut: Cut?) -> Differences {
     bust: Int(@girths.bust) - size.fits.bust,
     waist: Int(@girths.waist) - size.fits.waist,
     hip: Int(@girths.hip) - size.fits.hip,
-    length: @length_difference(cut),
+    length: @length_difference_with_leeway(cut),
   }
 }
 
-// The length is left alone if the bride didn't give hers, or if the cut is within the leeway.
-pub fn Goal.length_difference(self, cut: Cut?) -> Difference {
-  difference = @length_beyond(cut)
+// Returns what the length seams have to make up. That's nothing if the cut is within the leeway,
+// and otherwise the whole difference.
+pub fn Goal.length_difference_with_leeway(self, cut: Cut?) -> Difference {
+  difference = @length_difference_ignoring_leeway(cut)
   if difference.abs() <= @leeway_mm { 0 } else { difference }
 }
 
-// Returns how much longer the bride is than a cut, whatever the leeway.
-pub fn Goal.length_beyond(self, cut: Cut?) -> Difference {
+// Returns how much longer the bride is than a cut, or 0 if she didn't give her length.
+pub fn Goal.length_difference_ignoring_leeway(self, cut: Cut?) -> Difference {
   length = @length else return 0
   fits_mm = cut?.fits_mm else return 0
   Int(length) - fits_mm

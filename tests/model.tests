@@ -440,7 +440,7 @@ test "each size is refused, or quoted at the lowest possible price" (seed: u64) 
   expect picks == offers.map(offer => offer.0).filter(pick => picks.has(pick))
 }
 
-test "if no cut can reach the length, every refusal ends with the nearest" (seed: u64) {
+test "if no cut can reach the length, every refusal ends with the least miss" (seed: u64) {
   order = each_order(seed)
   for refusal in order.advice().refused {
     last = refusal.shortfalls[refusal.shortfalls.size - 1]

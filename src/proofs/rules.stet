@@ -277,15 +277,9 @@ pub spec fn reach_if_chosen(
   }
 }
 
-// A cut changes no girth, so a size that fits in any cut fits in the nearest.
-pub proof fn nearest_cut_decides(
-  goal: Goal,
-  size: ChartSize,
-  cuts: [Cut?],
-  seams: [Seam],
-  at: Int,
-) {
-  require is_nearest_cut(goal, cuts, seams, at)
+// A cut changes no girth, so a size that fits in any cut fits in the one that misses by the least.
+pub proof fn least_miss_decides(goal: Goal, size: ChartSize, cuts: [Cut?], seams: [Seam], at: Int) {
+  require misses_by_least(goal, cuts, seams, at)
   claim can_fit_in_some_cut(goal, size, cuts, seams)
     == can_fit(needs_of(goal, size, cuts[at]), seams)
 }
