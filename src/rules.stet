@@ -2,7 +2,7 @@
 // of the code that they judge. `beats_other_cuts` judges the choice among `make_quote`'s quotes, so
 // it calls that to get them.
 
-part proofs/rules
+part proofs/alterations, proofs/work, proofs/quotes
 
 import ./alterations { Alteration, Change }
 import ./design { Gown }
@@ -251,32 +251,6 @@ pub spec fn misses_by_least(goal: Goal, cuts: [Cut?], seams: [Seam], at: Int) ->
   }
 }
 
-pub spec fn chosen_reach(seams: [Seam], chosen: [(Size, Level)], level: Level, needed: Int) -> Int {
-  chosen.sum(each => if each.1 == level { reach_at(seams, each.0, level, needed) } else { 0 })
-}
-
-// The chosen sections can make up every difference, with none of them counted twice.
-pub spec fn has_enough_room(needs: Differences, seams: [Seam], chosen: [(Size, Level)]) -> Bool {
-  chosen.all_distinct(each => each) and every level: Level {
-    needed = needed_mm(needs, level)
-    max(needed, -needed) <= chosen_reach(seams, chosen, level, needed)
-  }
-}
-
-// Without any one of the chosen sections, the others at its level would fall short.
-pub spec fn needs_every_section(
-  needs: Differences,
-  seams: [Seam],
-  chosen: [(Size, Level)],
-) -> Bool {
-  every each in chosen {
-    (at, level) = each
-    needed = needed_mm(needs, level)
-    chosen_reach(seams, chosen, level, needed) - reach_at(seams, at, level, needed)
-      < max(needed, -needed)
-  }
-}
-
 pub spec fn is_true_shortfall(seams: [Seam], needed: Int, cut: Cut?, shortfall: Shortfall) -> Bool {
   shortfall.needed_mm == needed
     and shortfall.cut == (if shortfall.level == :length { cut?.name } else { none })
@@ -476,14 +450,6 @@ pub spec fn pays_for_lace_once(gown: Gown, workroom: Workroom, tasks: [Task]) ->
 
 pub spec fn is_length_seam(seams: [Seam], at: Int) -> Bool { seams.get(at)?.length is not none }
 
-pub spec fn has_length_last(alterations: [Alteration]) -> Bool {
-  every j in 0..alterations.size {
-    every i in 0..j {
-      alterations[i].level != :length or alterations[j].level == :length
-    }
-  }
-}
-
 pub spec fn is_over_girth(gown: Gown, alterations: [Alteration], at: Int) -> Bool {
   piece = gown.lace.get(at) else return false
   any each in alterations {
@@ -634,12 +600,6 @@ pub spec fn does_lace_together_unless_marked(work: [Work]) -> Bool {
   }
 }
 
-pub spec fn is_rising(positions: [Size]) -> Bool {
-  every j in 0..positions.size {
-    every i in 0..j { positions[i] < positions[j] }
-  }
-}
-
 // All that has to be true of a quote.
 pub spec fn is_sound(goal: Goal, gown: Gown, workroom: Workroom, quote: Quote) -> Bool {
   opaque
@@ -713,16 +673,6 @@ pub spec fn beats_other_cuts(
       lead = lead_over_cut(goal, quote, other)
       (lead > 0 or lead == 0 and (cut == quote.cut or appears_before(cuts, quote.cut, cut)))
         and (other.is_cheapest or not quote.is_cheapest)
-    }
-  }
-}
-
-// `best` is the first of the best quotes, and is called cheapest just if they all are.
-pub spec fn is_best_of(goal: Goal, quotes: [Quote], best: Quote) -> Bool {
-  best.is_cheapest == (every quote in quotes { quote.is_cheapest }) and any at, quote in quotes {
-    best == Quote { ..quote, is_cheapest: best.is_cheapest } and every i, other in quotes {
-      lead = lead_over_cut(goal, quote, other)
-      lead > 0 or lead == 0 and at <= i
     }
   }
 }

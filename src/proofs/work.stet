@@ -1,8 +1,13 @@
-// Lemmas about the terms in rules.stet.
+// The terms and lemmas that listing the work needs for its proofs. It's put together in parts,
+// three at a time.
 
 part of rules
 
-// A quote's work is put together in parts, three at a time. These terms and lemmas are about those.
+pub spec fn is_rising(positions: [Size]) -> Bool {
+  every j in 0..positions.size {
+    every i in 0..j { positions[i] < positions[j] }
+  }
+}
 
 pub spec fn has_no_lace(work: [Work]) -> Bool {
   every at: Int { lifts(work, at) == 0 and replacements(work, at) == 0 }
@@ -161,153 +166,5 @@ pub proof fn order_clears_the_lace(gown: Gown, all: [Alteration], work: [Work]) 
     }
   } by {
     off_between_stages(gown, all, work, j, at)
-  }
-}
-
-// What's paid for a piece of lace follows from how many tasks it has.
-pub proof fn paid_for_each_task(gown: Gown, workroom: Workroom, tasks: [Task], at: Int) {
-  require 0 <= at < gown.lace.size, every task in tasks { is_priced_right(gown, workroom, task) }
-
-  spec piece = gown.lace[at]
-  claim paid_for_lace(tasks, at)
-    == lifts(work_of(tasks), at) * cents_for(piece.lift_minutes, workroom.lace_rate)
-      + replacements(work_of(tasks), at) * cents_for(piece.replace_minutes, workroom.lace_rate)
-
-  if tasks.size > 0 {
-    paid_for_each_task(gown, workroom, tasks[..tasks.size - 1], at)
-  }
-}
-
-// The shares at one level stay in proportion when they're listed with the other levels' shares.
-pub proof fn levels_share_apart(
-  needs: Differences,
-  seams: [Seam],
-  bust: [Alteration],
-  waist: [Alteration],
-  hip: [Alteration],
-  length: [Alteration],
-) {
-  require every each in bust {
-    each.level == :bust and is_in_proportion(seams, bust, each, needs.bust)
-  }
-
-  require every each in waist {
-    each.level == :waist and is_in_proportion(seams, waist, each, needs.waist)
-  }
-
-  require every each in hip {
-    each.level == :hip and is_in_proportion(seams, hip, each, needs.hip)
-  }
-
-  require every each in length {
-    each.level == :length and is_in_proportion(seams, length, each, needs.length)
-  }
-
-  spec all = bust + waist + hip + length
-  claim altered_reach(seams, all, :bust, needs.bust)
-    == altered_reach(seams, bust, :bust, needs.bust)
-  claim altered_reach(seams, all, :waist, needs.waist)
-    == altered_reach(seams, waist, :waist, needs.waist)
-  claim altered_reach(seams, all, :hip, needs.hip) == altered_reach(seams, hip, :hip, needs.hip)
-  claim altered_reach(seams, all, :length, needs.length)
-    == altered_reach(seams, length, :length, needs.length)
-  claim shares_in_proportion(needs, seams, all)
-
-  prove altered_reach(seams, all, :bust, needs.bust)
-    == altered_reach(seams, bust, :bust, needs.bust)
-  prove altered_reach(seams, all, :waist, needs.waist)
-    == altered_reach(seams, waist, :waist, needs.waist)
-  prove altered_reach(seams, all, :hip, needs.hip) == altered_reach(seams, hip, :hip, needs.hip)
-  prove altered_reach(seams, all, :length, needs.length)
-    == altered_reach(seams, length, :length, needs.length)
-  prove every each in bust {
-    is_in_proportion(seams, all, each, needed_mm(needs, each.level))
-  }
-
-  prove every each in waist {
-    is_in_proportion(seams, all, each, needed_mm(needs, each.level))
-  }
-
-  prove every each in hip {
-    is_in_proportion(seams, all, each, needed_mm(needs, each.level))
-  }
-
-  prove every each in length {
-    is_in_proportion(seams, all, each, needed_mm(needs, each.level))
-  }
-}
-
-// A room that the others can't do without has an exact share of at least 1 mm.
-pub proof fn needed_room_gets_a_share(share: Int, room: Int, total: Int, whole: Int) {
-  require 0 < room <= whole, whole - room < total, is_rounded_from(share, total * room, whole)
-  claim share > 0
-}
-
-// The reach of the chosen sections can be added up seam by seam, since none is chosen twice.
-pub proof fn reach_by_seam(seams: [Seam], chosen: [(Size, Level)], level: Level, needed: Int) {
-  require chosen.all_distinct(each => each)
-  claim chosen_reach(seams, chosen, level, needed)
-    == range_list(0, seams.size).sum(at => reach_if_chosen(seams, chosen, at, level, needed))
-
-  if chosen.last() is some(last) {
-    spec others = chosen[..chosen.size - 1]
-    reach_by_seam(seams, others, level, needed)
-    if last.0 < seams.size {
-      sum_differs_at(
-        range_list(0, seams.size),
-        last.0,
-        at => reach_if_chosen(seams, chosen, at, level, needed),
-        at => reach_if_chosen(seams, others, at, level, needed),
-      )
-    }
-  }
-}
-
-pub spec fn reach_if_chosen(
-  seams: [Seam],
-  chosen: [(Size, Level)],
-  at: Int,
-  level: Level,
-  needed: Int,
-) -> Int {
-  if any each in chosen { each.0 == at and each.1 == level } {
-    reach_at(seams, at, level, needed)
-  } else {
-    0
-  }
-}
-
-// A cut changes no girth, so a size that fits in any cut fits in the one that misses by the least.
-pub proof fn least_miss_decides(goal: Goal, size: ChartSize, cuts: [Cut?], seams: [Seam], at: Int) {
-  require misses_by_least(goal, cuts, seams, at)
-  claim can_fit_in_some_cut(goal, size, cuts, seams)
-    == can_fit(needs_of(goal, size, cuts[at]), seams)
-}
-
-// The best of a size's quotes is as sound as they are, and leads them in the order of the cuts.
-pub proof fn best_stands_for_all(
-  goal: Goal,
-  cuts: [Cut?],
-  gown: Gown,
-  workroom: Workroom,
-  quotes: [Quote],
-  best: Quote,
-) {
-  require is_best_of(goal, quotes, best)
-  require every quote in quotes { is_sound(goal, gown, workroom, quote) }
-  require every j in 0..quotes.size {
-    every i in 0..j { appears_before(cuts, quotes[i].cut, quotes[j].cut) }
-  }
-
-  claim is_sound(goal, gown, workroom, best)
-  claim any quote in quotes { quote.size == best.size and quote.cut == best.cut }
-  claim every quote in quotes {
-    lead_over_cut(goal, best, quote) >= 0 and (quote.is_cheapest or not best.is_cheapest)
-  }
-
-  claim every quote in quotes {
-    lead_over_cut(goal, best, quote) > 0
-      or quote.cut == best.cut
-      or appears_before(cuts, best.cut, quote.cut)
   }
 }
