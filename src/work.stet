@@ -23,7 +23,7 @@ pub fn list_work(gown: Gown, alterations: [Alteration], is_basted: Bool) -> List
   proved require rules.has_length_last(alterations)
   proved require not is_basted or any each in alterations { each.level != :length }
   claim rules.alterations_of(result) == alterations
-  claim rules.charges_lace_once(gown, alterations, result)
+  claim rules.lifts_lace_once(gown, alterations, result)
   claim rules.opens_seams_once(gown, alterations, result)
   claim rules.has_its_fittings(alterations, is_basted, result)
   claim rules.is_in_order(gown, alterations, result)
@@ -55,7 +55,7 @@ fn girths_then_length(gown: Gown, alterations: [Alteration], is_basted: Bool) ->
   proved require rules.has_length_last(alterations)
   proved require not is_basted or any each in alterations { each.level != :length }
   claim rules.alterations_of(result) == alterations
-  claim rules.charges_lace_once(gown, alterations, result)
+  claim rules.lifts_lace_once(gown, alterations, result)
   claim rules.opens_seams_once(gown, alterations, result)
   claim rules.fills_stages(gown, alterations, result, :girth_lifting, :length_replacing)
   claim rules.needs_marking(alterations)

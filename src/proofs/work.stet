@@ -123,7 +123,7 @@ pub proof fn lace_goes_around(
 
 // Whether a piece is off during a fitting or the work on a seam follows from their stages.
 proof fn off_between_stages(gown: Gown, all: [Alteration], work: [Work], j: Int, at: Int) {
-  require is_in_order(gown, all, work), charges_lace_once(gown, all, work)
+  require is_in_order(gown, all, work), lifts_lace_once(gown, all, work)
   require 0 <= at < gown.lace.size, 0 <= j < work.size
   require not (work[j] is :lift_lace(_) | :replace_lace(_))
 
@@ -141,7 +141,7 @@ proof fn off_between_stages(gown: Gown, all: [Alteration], work: [Work], j: Int,
 // fittings.
 pub proof fn order_clears_the_lace(gown: Gown, all: [Alteration], work: [Work]) {
   require all == alterations_of(work), is_in_order(gown, all, work)
-  require charges_lace_once(gown, all, work)
+  require lifts_lace_once(gown, all, work)
   claim alters_nothing_under_lace(gown, work)
   claim is_fitted_with_lace_on(gown, all, work)
 

@@ -2,6 +2,21 @@
 
 part of rules
 
+spec fn is_altered_right(
+  goal: Goal,
+  cut: Cut?,
+  needs: Differences,
+  seams: [Seam],
+  alterations: [Alteration],
+) -> Bool {
+  stays_within_fabric(seams, alterations)
+    and makes_it_fit(needs, alterations)
+    and ends_at_her_length(goal, cut, alterations)
+    and wastes_no_work(needs, alterations)
+    and needs_every_alteration(needs, seams, alterations)
+    and shares_in_proportion(needs, seams, alterations)
+}
+
 // Each alteration is allowed, and no section's fabric is used twice.
 pub spec fn stays_within_fabric(seams: [Seam], alterations: [Alteration]) -> Bool {
   (every alteration in alterations { is_allowed(seams, alteration) })

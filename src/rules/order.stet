@@ -2,6 +2,20 @@
 
 part of rules
 
+// The first term is the rule itself, and goes by `Stage`. The other four don't mention a stage.
+// Each rules out one harm that a slip in the stages would allow, if the code made the same slip.
+spec fn is_ordered_right(gown: Gown, alterations: [Alteration], work: [Work]) -> Bool {
+  is_in_order(gown, alterations, work)
+    // The hem isn't marked or sewn while the girths can still move it.
+    and closes_girths_first(gown.seams, work)
+    // Nobody sews through lace.
+    and alters_nothing_under_lace(gown, work)
+    // The bride isn't marked or sent home with lace off that could have been on.
+    and is_fitted_with_lace_on(gown, alterations, work)
+    // With no marking to wait for, the work on lace isn't split up by other work.
+    and does_lace_together_unless_marked(work)
+}
+
 // The stages of the work, from first to last. A quote skips those that it has no work in.
 pub spec type Stage =
   | pinning
@@ -55,6 +69,7 @@ pub spec fn is_over_length(gown: Gown, alterations: [Alteration], at: Int) -> Bo
   }
 }
 
+// The work goes stage by stage, and lace keeps its layers within a stage.
 pub spec fn is_in_order(gown: Gown, alterations: [Alteration], work: [Work]) -> Bool {
   every j in 0..work.size {
     every i in 0..j { may_precede(gown, alterations, work[i], work[j]) }

@@ -2,6 +2,16 @@
 
 part of rules
 
+spec fn is_charged_right(gown: Gown, workroom: Workroom, quote: Quote) -> Bool {
+  (every task in quote.tasks { is_priced_right(gown, workroom, task) })
+    and pays_for_lace_once(gown, workroom, quote.tasks)
+    and quote.price_cents == quote.tasks.sum(task => task.price_cents)
+    and quote.size_surcharge_cents == quote.size.surcharge_cents
+    and quote.cut_surcharge_cents == (quote.cut?.surcharge_cents else 0)
+    and quote.total_cents
+      == quote.price_cents + quote.size_surcharge_cents + quote.cut_surcharge_cents
+}
+
 // The task takes as long as the gown or the workroom says, and is charged at the rate for its kind.
 pub spec fn is_priced_right(gown: Gown, workroom: Workroom, task: Task) -> Bool {
   minutes_needed(gown, workroom, task.work) == task.minutes

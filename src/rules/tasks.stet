@@ -8,8 +8,9 @@ pub spec fn alterations_of(work: [Work]) -> [Alteration] {
   work.filter_map(each => if each is :alter(alteration) { some(alteration) } else { none })
 }
 
-// A piece is lifted and replaced once if any alteration lies beneath it, and otherwise never.
-pub spec fn charges_lace_once(gown: Gown, alterations: [Alteration], work: [Work]) -> Bool {
+// A piece is lifted and replaced once if any alteration lies beneath it, and otherwise never. This
+// counts the tasks, and `pays_for_lace_once` adds up what they cost.
+pub spec fn lifts_lace_once(gown: Gown, alterations: [Alteration], work: [Work]) -> Bool {
   every at in 0..gown.lace.size {
     times = lifts_needed(gown.seams, alterations, gown.lace[at])
     lifts(work, at) == times and replacements(work, at) == times
