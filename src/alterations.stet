@@ -39,7 +39,9 @@ pub fn fit(needs: Differences, seams: [Seam], chosen: [(Size, Level)]) -> List<A
   hip = share_out(seams, chosen, :hip, needs.at(:hip))
   length = share_out(seams, chosen, :length, needs.at(:length))
 
-  proof rules.levels_share_apart(needs, seams, bust, waist, hip, length)
+  proof rules.levels_share_apart(needs, seams, bust, waist, :waist)
+  proof rules.levels_share_apart(needs, seams, bust + waist, hip, :hip)
+  proof rules.levels_share_apart(needs, seams, bust + waist + hip, length, :length)
   bust + waist + hip + length
 }
 

@@ -36,63 +36,23 @@ pub spec fn has_length_last(alterations: [Alteration]) -> Bool {
   }
 }
 
-// The shares at one level stay in proportion when they're listed with the other levels' shares.
+// Shares stay in proportion when another level's shares are listed after them.
 pub proof fn levels_share_apart(
   needs: Differences,
   seams: [Seam],
-  bust: [Alteration],
-  waist: [Alteration],
-  hip: [Alteration],
-  length: [Alteration],
+  earlier: [Alteration],
+  next: [Alteration],
+  level: Level,
 ) {
-  require every each in bust {
-    each.level == :bust and is_in_proportion(seams, bust, each, needs.bust)
+  require shares_in_proportion(needs, seams, earlier), every each in earlier { each.level != level }
+  require shares_in_proportion(needs, seams, next), every each in next { each.level == level }
+  claim every other: Level {
+    needed = needed_mm(needs, other)
+    altered_reach(seams, earlier + next, other, needed)
+      == altered_reach(seams, if other == level { next } else { earlier }, other, needed)
   }
 
-  require every each in waist {
-    each.level == :waist and is_in_proportion(seams, waist, each, needs.waist)
-  }
-
-  require every each in hip {
-    each.level == :hip and is_in_proportion(seams, hip, each, needs.hip)
-  }
-
-  require every each in length {
-    each.level == :length and is_in_proportion(seams, length, each, needs.length)
-  }
-
-  spec all = bust + waist + hip + length
-  claim altered_reach(seams, all, :bust, needs.bust)
-    == altered_reach(seams, bust, :bust, needs.bust)
-  claim altered_reach(seams, all, :waist, needs.waist)
-    == altered_reach(seams, waist, :waist, needs.waist)
-  claim altered_reach(seams, all, :hip, needs.hip) == altered_reach(seams, hip, :hip, needs.hip)
-  claim altered_reach(seams, all, :length, needs.length)
-    == altered_reach(seams, length, :length, needs.length)
-  claim shares_in_proportion(needs, seams, all)
-
-  prove altered_reach(seams, all, :bust, needs.bust)
-    == altered_reach(seams, bust, :bust, needs.bust)
-  prove altered_reach(seams, all, :waist, needs.waist)
-    == altered_reach(seams, waist, :waist, needs.waist)
-  prove altered_reach(seams, all, :hip, needs.hip) == altered_reach(seams, hip, :hip, needs.hip)
-  prove altered_reach(seams, all, :length, needs.length)
-    == altered_reach(seams, length, :length, needs.length)
-  prove every each in bust {
-    is_in_proportion(seams, all, each, needed_mm(needs, each.level))
-  }
-
-  prove every each in waist {
-    is_in_proportion(seams, all, each, needed_mm(needs, each.level))
-  }
-
-  prove every each in hip {
-    is_in_proportion(seams, all, each, needed_mm(needs, each.level))
-  }
-
-  prove every each in length {
-    is_in_proportion(seams, all, each, needed_mm(needs, each.level))
-  }
+  claim shares_in_proportion(needs, seams, earlier + next)
 }
 
 // A room that the others can't do without has an exact share of at least 1 mm.
