@@ -1,5 +1,6 @@
 // Gowns and brides that the tests share.
 
+import /gown { advise }
 import /src/alterations { Alteration }
 import /src/design { Gown }
 import /src/labor { Workroom }
@@ -56,6 +57,17 @@ pub fn cut(name: Str, fits_mm: Length, surcharge_cents: Surcharge = 0) -> Cut {
   Cut { name, fits_mm, surcharge_cents }
 }
 
+// Quotes a `one_size` gown whose only cut fits a length of 1500 mm.
+pub fn quote_for(
+  bride: Measurements,
+  seams: List<Seam>,
+  pieces: List<Lace> = [],
+  length: Length? = none,
+) -> Quote {
+  gown = Gown { ..one_size(seams, pieces), cuts: [cut("Standard", 1500)] }
+  advise(bride, gown, workroom, length: length).ranked[0]
+}
+
 pub fn alterations_in(quote: Quote) -> List<Alteration> {
   quote.tasks.filter_map(task => if task.work is :alter(alteration) { alteration } else { none })
 }
@@ -63,4 +75,9 @@ pub fn alterations_in(quote: Quote) -> List<Alteration> {
 // Returns a line for each task, with its price.
 pub fn ticket(quote: Quote) -> List<Text> {
   quote.tasks.map(task => "{task.description} = {task.price_cents}")
+}
+
+// Returns the ticket without its work on the seams.
+pub fn lace_and_fittings(quote: Quote) -> List<Text> {
+  ticket(quote).filter(line => line.starts_with("Fitting") or line.contains(" lace"))
 }

@@ -1,19 +1,17 @@
 import /gown { advise }
 import /src/labor { Workroom, price }
-import /src/quote { Quote }
+import /src/seams { Seam }
 import /src/sizes { Measurements }
-import ./samples { body, lace_over, one_size, seam, ticket, workroom }
+import ./samples { body, lace_over, one_size, quote_for, seam, ticket, workroom }
 
-fn quote_for(bride: Measurements) -> Quote {
-  advise(bride, one_size([seam("side", 15, is_pair: true)]), workroom).ranked[0]
-}
+const sides: List<Seam> = [seam("side", 15, is_pair: true)]
 
 fn fitting_count(bride: Measurements) -> Int {
-  quote_for(bride).tasks.count(task => task.work is :fitting(_))
+  quote_for(bride, sides).tasks.count(task => task.work is :fitting(_))
 }
 
 test "a seam is opened and closed once, around all of its alterations" {
-  quote = quote_for(body(925, 700, 990))
+  quote = quote_for(body(925, 700, 990), sides)
   expect ticket(quote) == [
     "Fitting: pin the changes = 1500",
     "Open the side seams = 500",
@@ -43,7 +41,7 @@ test "each task takes the minutes that the gown or the workroom gives for it" {
 }
 
 test "a size that already fits is only tried on" {
-  expect ticket(quote_for(body(900, 700, 1000))) == ["Fitting: try the finished gown = 1500"]
+  expect ticket(quote_for(body(900, 700, 1000), sides)) == ["Fitting: try the finished gown = 1500"]
 }
 
 test "a large change in either direction adds a fitting" {
