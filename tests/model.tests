@@ -1,7 +1,7 @@
 // Checks `advise` on random orders against the plain model.
 
 import /gown { Advice, advise, default_search_steps }
-import ./model/orders { Scale, each_order, random_order, with_length }
+import ./model/orders { Scale, each_order, random_order }
 import ./model/plain { Order, pick_of }
 
 fn advice_for(order: Order, search_steps: Size = default_search_steps) -> Advice {
@@ -82,7 +82,7 @@ test "the random orders have both refusals and quotes with lace" {
   scale = each(Scale.all)
   var refused = 0, with_lace = 0
   for seed in 0..100 {
-    order = random_order(u64(seed), scale)
+    order = random_order(u64(seed), scale, has_cuts: false)
     advice = advice_for(order)
     refused += advice.refused.size
     with_lace += advice.ranked.count(quote => quote.tasks.any(task => task.work is :lift_lace(_)))
@@ -95,7 +95,7 @@ test "the random lengths are out of reach, left alone, and altered along with a 
   scale = each(Scale.all)
   var out_of_reach = 0, left_alone = 0, marked = 0
   for seed in 0..100 {
-    order = with_length(random_order(u64(seed), scale), u64(seed), scale)
+    order = random_order(u64(seed), scale, has_cuts: true)
     if order.length_reason(order.gown.chart[0]) is not none { out_of_reach += 1 }
     quotes = advice_for(order).ranked.filter(quote => quote.cut is not none)
     left_alone += quotes.count(quote => order.needed(pick_of(quote), :length) == 0)
@@ -109,7 +109,7 @@ test "the random quotes that are marked have lace over a girth, the length, and 
   scale = each(Scale.all)
   var seen = List<(Bool, Bool)>()
   for seed in 0..300 {
-    order = with_length(random_order(u64(seed), scale), u64(seed), scale)
+    order = random_order(u64(seed), scale, has_cuts: true)
     for quote in advice_for(order).ranked {
       if quote.tasks.any(task => task.work is :fitting(:marking)) {
         seen += order.gown.lace.map(piece => order.lies_over(quote, piece))

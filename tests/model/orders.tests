@@ -5,7 +5,7 @@ import /src/design { Gown }
 import /src/labor { Workroom }
 import /src/lace { Lace, Place }
 import /src/seams { Seam, Section }
-import /src/sizes { ChartSize, Cut, Level, Measurements }
+import /src/sizes { ChartSize, Cut, Length, Level, Measurements }
 import ./plain { Order }
 import /tests/samples { body }
 
@@ -18,18 +18,52 @@ pub table Scale | seams: Int | pieces: Int | girth: Int | fabric: Int | minutes:
   dear          | 3          | 4           | 300        | 200         | 65_536       | 1 << 32
 }
 
-pub fn random_order(seed: u64, scale: Scale) -> Order {
-  var rng = random.new(seed), gown = Gown { chart: [], seams: [], lace: [] }
-  for at in 0..4 {
-    gown.chart.push(ChartSize {
-      name: "{at}",
-      fits: random_body(edit rng, scale),
-      surcharge_cents: random_surcharge(edit rng, scale),
-    })
-  }
+// Makes a test run at each scale, for gowns with and without cuts.
+pub fn each_order(seed: u64) -> Order {
+  random_order(seed, each(Scale.all), has_cuts: each(false, true))
+}
 
-  seam_count = 1 + rng.below(scale.seams)
-  for at in 0..seam_count {
+// A gown with cuts may have length seams too, and its bride usually gives her length.
+pub fn random_order(seed: u64, scale: Scale, has_cuts: Bool) -> Order {
+  var rng = random.new(seed)
+  chart = List.filled_by(4, at => ChartSize {
+    name: "{at}",
+    fits: random_body(edit rng, scale),
+    surcharge_cents: random_surcharge(edit rng, scale),
+  })
+
+  cut_count = if has_cuts { 1 + rng.below(3) } else { 0 }
+  cuts = List.filled_by(cut_count, at => Cut {
+    name: "cut {at}",
+    fits_mm: random_length(edit rng, scale),
+    surcharge_cents: random_surcharge(edit rng, scale),
+  })
+
+  girth_seams = random_girth_seams(edit rng, scale)
+  tier_count = if has_cuts { rng.below(4) } else { 0 }
+  tiers = List.filled_by(tier_count, at => random_tier(edit rng, scale, "tier {at}"))
+  var seams = girth_seams
+  for tier in tiers { seams.insert(rng.below(seams.size + 1), tier) }
+
+  piece_count = rng.below(scale.pieces)
+  pieces = List.filled_by(piece_count, at => Lace {
+    name: "lace {at}",
+    covers: random_places(edit rng, girth_seams, tiers),
+    lift_minutes: u16(rng.below(scale.minutes)),
+    replace_minutes: u16(rng.below(scale.minutes)),
+  })
+
+  Order {
+    bride: random_body(edit rng, scale),
+    length: if has_cuts and rng.below(8) > 0 { random_length(edit rng, scale) } else { none },
+    gown: Gown { chart, cuts, seams, lace: pieces },
+    workroom: random_workroom(edit rng, scale),
+  }
+}
+
+fn random_girth_seams(edit rng: random.Rng, scale: Scale) -> List<Seam> {
+  count = 1 + rng.below(scale.seams)
+  List.filled_by(count, at => {
     var seam = Seam {
       name: "seam {at}",
       is_pair: rng.below(2) == 0,
@@ -41,87 +75,62 @@ pub fn random_order(seed: u64, scale: Scale) -> Order {
     }
 
     // The model tries every set of sections, so among many seams most cross only one level.
-    if seam_count > 3 and at > 0 {
+    if count > 3 and at > 0 {
       if at % 3 != 0 { seam.bust = none }
       if at % 3 != 1 { seam.waist = none }
       if at % 3 != 2 { seam.hip = none }
     }
 
-    gown.seams.push(seam)
+    seam
+  })
+}
+
+// Returns a length seam, or now and then a seam with no section at all.
+fn random_tier(edit rng: random.Rng, scale: Scale, name: Str) -> Seam {
+  Seam {
+    name,
+    is_pair: false,
+    open_minutes: u16(rng.below(scale.minutes)),
+    close_minutes: u16(rng.below(scale.minutes)),
+    bust: none,
+    waist: none,
+    hip: none,
+    length: random_section(edit rng, scale),
+  }
+}
+
+// Returns what a piece of lace covers: up to four places on the girth seams, and some of the tiers.
+fn random_places(edit rng: random.Rng, girth_seams: [Seam], tiers: [Seam]) -> List<Place> {
+  var places = List<Place>()
+  for _ in 0..rng.below(5) {
+    seam = girth_seams[rng.below(girth_seams.size)]
+    places.push(Place { seam: seam.name, level: Level.all[rng.below(3)] })
   }
 
-  for at in 0..rng.below(scale.pieces) {
-    var covers = List<Place>()
-    for _ in 0..rng.below(5) {
-      covers.push(Place {
-        seam: "seam {rng.below(gown.seams.size)}",
-        level: Level.all[rng.below(3)],
-      })
+  for tier in tiers {
+    // A tier that has no section can't be named at the length.
+    level_count = if tier.length is none { 3 } else { 4 }
+    if rng.below(3) == 0 {
+      places.push(Place { seam: tier.name, level: Level.all[rng.below(level_count)] })
     }
-
-    gown.lace.push(Lace {
-      name: "lace {at}",
-      covers,
-      lift_minutes: u16(rng.below(scale.minutes)),
-      replace_minutes: u16(rng.below(scale.minutes)),
-    })
   }
 
-  workroom = Workroom {
+  places
+}
+
+fn random_workroom(edit rng: random.Rng, scale: Scale) -> Workroom {
+  Workroom {
     sewing_rate: u32(rng.below(scale.rate)),
     lace_rate: u32(rng.below(scale.rate)),
     fitting_rate: u32(rng.below(scale.rate)),
     fitting_minutes: u16(rng.below(scale.minutes)),
     baste_over_mm: u16(rng.below(scale.fabric + 1)),
-    length_leeway_mm: 0,
+    length_leeway_mm: u16(rng.below(scale.fabric / 2)),
   }
-
-  Order { bride: random_body(edit rng, scale), gown, workroom }
 }
 
-// Adds cuts and length seams to an order, with lace over some of them, and usually a length.
-pub fn with_length(take order: Order, seed: u64, scale: Scale) -> Order {
-  var rng = random.new(~seed)
-  for at in 0..1 + rng.below(3) {
-    order.gown.cuts.push(Cut {
-      name: "cut {at}",
-      fits_mm: u16(1400 + rng.below(2 * scale.girth)),
-      surcharge_cents: random_surcharge(edit rng, scale),
-    })
-  }
-
-  for at in 0..rng.below(4) {
-    position = rng.below(order.gown.seams.size + 1)
-    order.gown.seams.insert(position, Seam {
-      name: "tier {at}",
-      is_pair: false,
-      open_minutes: u16(rng.below(scale.minutes)),
-      close_minutes: u16(rng.below(scale.minutes)),
-      bust: none,
-      waist: none,
-      hip: none,
-      length: random_section(edit rng, scale),
-    })
-
-    // A tier that has no section can't be named at the length.
-    level_count = if order.gown.seams[position].length is none { 3 } else { 4 }
-    for edit piece in order.gown.lace {
-      if rng.below(3) == 0 {
-        piece.covers.push(Place { seam: "tier {at}", level: Level.all[rng.below(level_count)] })
-      }
-    }
-  }
-
-  order.workroom.length_leeway_mm = u16(rng.below(scale.fabric / 2))
-  if rng.below(8) > 0 { order.length = u16(1400 + rng.below(2 * scale.girth)) }
-  order
-}
-
-// Makes a test run at each scale, for gowns with and without cuts.
-pub fn each_order(seed: u64) -> Order {
-  scale = each(Scale.all)
-  order = random_order(seed, scale)
-  if each(false, true) { with_length(order, seed, scale) } else { order }
+fn random_length(edit rng: random.Rng, scale: Scale) -> Length {
+  u16(1400 + rng.below(2 * scale.girth))
 }
 
 fn random_body(edit rng: random.Rng, scale: Scale) -> Measurements {
