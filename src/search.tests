@@ -81,6 +81,28 @@ test "of two candidates that are each needless while the other stays, the worse 
   expect solve(puzzle, 0) == Solution { chosen: [1, 2], is_cheapest: false }
 }
 
+test "of two solutions at the lowest price, a finished search gives the first that it comes to" {
+  puzzle = Puzzle {
+    gaps: [10],
+    candidates: [option(0, 10, 8), option(0, 10, 0, [0]), option(0, 10, 0, [0])],
+    overhead_prices: [8],
+  }
+
+  expect solve(puzzle, 1000) == Solution { chosen: [0], is_cheapest: true }
+}
+
+test "a finished search's answer doesn't give way to one that only tied by dropping a candidate" {
+  puzzle = Puzzle {
+    gaps: [10],
+    candidates: [option(0, 6, 3), option(0, 10, 8), option(0, 4, 5)],
+    overhead_prices: [],
+  }
+
+  // It first comes to candidates 0 and 1, and drops 0.
+  expect solve(puzzle, 0) == Solution { chosen: [1], is_cheapest: false }
+  expect solve(puzzle, 1000) == Solution { chosen: [0, 2], is_cheapest: true }
+}
+
 test "no subset is cheaper than the solution" (seed: u64) {
   puzzle = random_puzzle(seed)
   solution = solve(puzzle, 1_000_000)
