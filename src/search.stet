@@ -70,14 +70,11 @@ pub fn solve(puzzle: Puzzle, step_limit: Size) -> Solution {
   claim is_solution(puzzle, result.chosen)
   claim every at in result.chosen { is_needed(puzzle, result.chosen, at) }
 
-  var search = Search.new(puzzle)
-
-  // `to_beat` is the lowest price of any solution as it was found, with nothing dropped.
-  var best = List<Size>(), to_beat: Int? = none, next = 0
+  var search = Search.new(puzzle), best: Best? = none, next = 0
   loop {
     // Once there's a solution, each pass either spends a step or takes back a choice.
     decreases (
-      if to_beat is none { 1 + search.candidates.size - next } else { 0 },
+      if best is none { 1 + search.candidates.size - next } else { 0 },
       max(step_limit - search.steps, 0),
       search.chosen.size,
     )
@@ -85,28 +82,42 @@ pub fn solve(puzzle: Puzzle, step_limit: Size) -> Solution {
     invariant 0 <= next <= search.candidates.size and every at in search.chosen { at < next }
 
     // Nothing is undone before the first solution, so the search can't end without one.
-    invariant if to_beat is none { search.can_finish(next) } else { is_solution(puzzle, best) }
+    invariant if best is some(so_far) {
+      is_solution(puzzle, so_far.answer)
+    } else {
+      search.can_finish(next)
+    }
 
     // Wherever the search stops, there's nothing left to drop from its answer.
-    invariant every at in best { is_needed(puzzle, best, at) }
+    invariant if best is some(so_far) {
+      every at in so_far.answer { is_needed(puzzle, so_far.answer, at) }
+    }
 
     spec start = search
 
     if search.missing.all(amount => amount <= 0) {
-      if to_beat is not some(price) or search.price < price {
+      // A tie isn't taken, so a search that finishes ends on the first of the cheapest solutions.
+      if best is not some(so_far) or search.price < so_far.price_to_beat {
         proof filled_is_solution(search, puzzle)
-        found = without_needless(search.chosen.map(at => search.order[at]), puzzle)
+        var answer = without_needless(search.chosen.map(at => search.order[at]), puzzle)
 
-        // An earlier solution may have had more to drop, and so still be the cheaper one.
-        if to_beat is none or puzzle.price(found) <= puzzle.price(best) { best = found }
-        to_beat = search.price
+        // An earlier solution may have had more to drop, and so still be the cheaper one. If it
+        // only ties, it gives way, so that it doesn't change what a finished search ends on.
+        if best is some(earlier) and puzzle.price(earlier.answer) < puzzle.price(answer) {
+          answer = earlier.answer
+        }
+
+        best = Best { answer, price_to_beat: search.price }
       }
     } else if search.find_useful(next) is some(at) {
       // The first descent takes whatever is useful, so it always ends at a solution.
       var is_promising = true
-      if to_beat is some(price) {
-        if search.steps >= step_limit { return Solution { chosen: best, is_cheapest: false } }
-        is_promising = search.least_price(at) is some(least) and least < price
+      if best is some(so_far) {
+        if search.steps >= step_limit {
+          return Solution { chosen: so_far.answer, is_cheapest: false }
+        }
+
+        is_promising = search.least_price(at) is some(least) and least < so_far.price_to_beat
       }
 
       if is_promising {
@@ -114,18 +125,31 @@ pub fn solve(puzzle: Puzzle, step_limit: Size) -> Solution {
         search.choose(at)
 
         // Once there's a solution, each choice uses up some of the steps that were left.
-        prove to_beat is none or start.steps < min(search.steps, step_limit)
+        prove best is none or start.steps < min(search.steps, step_limit)
         next = at + 1
         continue
       }
     }
 
-    prove to_beat is not none
-
     // Go back to the latest choice, and try doing without it.
-    undone = search.undo() else return Solution { chosen: best, is_cheapest: true }
+    undone = search.undo() else break
     next = undone + 1
   }
+
+  // This step shows that the panic can't happen.
+  prove best is not none
+  chosen = best?.answer else panic("the first descent ends at a solution")
+  Solution { chosen, is_cheapest: true }
+}
+
+// The best that the search has found so far, in two senses. They may come from different solutions.
+type Best {
+  // The solution that was cheapest once its needless candidates were dropped, and without them.
+  answer: List<Size>,
+  // The lowest price of any solution as it was found, with nothing dropped. The answer's own price
+  // would be a valid bound too, and a tighter one. But then dropping would steer the search, and
+  // change both where the steps run out and which of two equally cheap solutions is given.
+  price_to_beat: Int,
 }
 
 fn Puzzle.price(self, chosen: [Size]) -> Int {
