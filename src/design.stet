@@ -12,7 +12,9 @@ pub data Gown {
   cuts: List<Cut> = [],
   seams: List<Seam>,
   // Pieces that come off together are lifted in this order, and those that go back together are
-  // replaced in reverse. So list one that lies on top first.
+  // replaced in reverse. So a piece that lies on top of another has to come first, and its `covers`
+  // has to list all of the lower one's places too. Otherwise it may be left on while the lower one
+  // is lifted, or go back before it.
   lace: List<Lace>,
 }
 
@@ -51,6 +53,7 @@ BadGown is Shown {
   }
 }
 
+// Returns one of the gown's mistakes. If it has several kinds, the first kind that's checked wins.
 pub fn Gown.find_mistake(self) -> BadGown? {
   claim (result is none) == rules.is_well_described(self)
 
@@ -68,6 +71,8 @@ pub fn Gown.find_mistake(self) -> BadGown? {
     }
   }
 
+  // This is a second walk so that an unknown seam in any piece is reported first. In one walk, an
+  // earlier piece's missing length section would be reported in its place.
   for piece in @lace {
     if piece.covers.first_where(place => @lacks_length_for(place)) is some(place) {
       return :no_length_section(lace: piece.name, seam: place.seam)

@@ -16,12 +16,15 @@ pub data Place {
 // One piece of lace, which comes off and goes back as a whole.
 pub data Lace {
   name: Text,
-  // Each place that can't be altered while this piece is on.
+  // Each place that can't be altered while this piece is on. That includes all of the places of any
+  // piece that it lies on top of.
   covers: List<Place>,
   lift_minutes: Minutes,
   replace_minutes: Minutes,
 }
 
+// Returns whether this piece has to come off before a seam is altered at `level`. Only a length
+// seam is altered at the length, and it's all one section, so any place that names it covers it.
 pub fn Lace.lies_over(self, seam: Seam, level: Level) -> Bool {
   @covers.any(place => (place.level == level or level == :length) and place.seam == seam.name)
 }
