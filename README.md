@@ -1,11 +1,15 @@
 # Gown size and alterations
-A library for a bridal workroom's Rust program. It compares a bride's measurements with a maker's sizes and cuts, and returns the sizes ranked by what they'd cost in alterations and surcharges, each with its cut and its tasks and fittings in order. A size that the seams can't reach is refused, with the reason. Appointments and client details stay with the caller.
+This library tells a bridal workroom which size of a gown to order for a bride. Few brides match one size at the bust, waist and hip, and some seams cost much more to alter than others. So the library tries every size and cut, and ranks the sizes by what their alterations and surcharges would cost. Each comes with its cut, and with its tasks and fittings in order. A size that the seams can't reach is refused, with the reason.
+
+It's written in Stet, and the workroom's own Rust program calls it. Appointments and client details stay with that program.
 
 ## Try it
-Build the crate, and run the small caller in hosts/rust on a bust, waist and hip in millimeters:
+There's a small caller in hosts/rust, with a sample gown. From the top of this project, build the library as a crate, and then give the caller a bust, a waist and a hip in millimeters:
 
     stet release --lib rust gown.stet -o dist/rust
     cargo run --offline --quiet --manifest-path hosts/rust/Cargo.toml -- 940 765 1010
+
+The caller prints the tasks for the best size, the price of any other that would do, and why the rest won't:
 
 ```text
 Order size 12: $422.92
@@ -14,33 +18,54 @@ Order size 12: $422.92
     $13.75   15 min  Open the side seams
     $22.92   25 min  Open the zipper seam
     $18.33   20 min  Let out the side seams at the waist: 9 mm left, 8 mm right
-    ...
+    $27.50   30 min  Let out the zipper seam at the waist: 8 mm
+    $27.50   30 min  Take in the zipper seam at the hip: 10 mm
+    $22.92   25 min  Close the side seams
+    $55.00   60 min  Close the zipper seam
+   $128.33  110 min  Replace the bodice lace
+    $30.00   45 min  Fitting: try the finished gown
 Or size 14: $447.50
 Not size 8:
   the bust would have to be let out by 75 mm, and the seams allow 46 mm
-  ...
+  the waist would have to be let out by 105 mm, and the seams allow 46 mm
+  the hip would have to be let out by 70 mm, and the seams allow 40 mm
+Not size 10:
+  the waist would have to be let out by 65 mm, and the seams allow 46 mm
+Not size 16:
+  the hip would have to be taken in by 100 mm, and the seams allow 80 mm
 ```
 
-With her length from throat to floor as a fourth argument, it also chooses the cut and quotes the hem. This is `940 740 1020 1375`:
+Add the bride's length from throat to floor, and it also chooses the cut and alters the length:
+
+    cargo run --offline --quiet --manifest-path hosts/rust/Cargo.toml -- 940 740 1020 1375
 
 ```text
 Order size 12 Petite: $417.92
-    ...
+    $30.00   45 min  Fitting: pin the changes
+    $46.67   40 min  Lift the bodice lace
+    $36.67   40 min  Open the waist seam
     $41.25   45 min  Shorten the gown at the waist seam: 25 mm
-    ...
+    $55.00   60 min  Close the waist seam
+   $128.33  110 min  Replace the bodice lace
+    $30.00   45 min  Fitting: try the finished gown
    $367.92           All of the work
      $0.00           Surcharge for size 12
     $50.00           Surcharge for the Petite cut
 Or size 14 Petite: $660.42
-...
+Or size 10 Petite: $967.50
+Not size 8:
+  the bust would have to be let out by 75 mm, and the seams allow 46 mm
+  the waist would have to be let out by 80 mm, and the seams allow 46 mm
+  the hip would have to be let out by 80 mm, and the seams allow 40 mm
+Not size 16:
+  the hip would have to be taken in by 90 mm, and the seams allow 80 mm
 ```
 
-If a girth is altered too, as for `940 740 1040 1330`, there's a fitting to mark the length, with the lace on. The exception is a piece that lies over both a girth and a length alteration, as the bodice lace does for `950 740 1020 1450`. A piece is only lifted and replaced once, so that one stays off, and the task says so: "Fitting: mark the length (lace still off: bodice)".
-
-## Call it
-Add `stet_gown = { path = "dist/rust" }` to your dependencies. There's one function, `advise`, and `cargo doc` describes each field.
+## Call it from Rust
+Add `stet_gown` to your dependencies, with the path to dist/rust, as hosts/rust/Cargo.toml does. The crate has one function, `advise`, and `cargo doc` describes each field. Its last argument is the bride's length, and if that's `None`, no cut is chosen or charged.
 
 ```rust
+//! Describes a gown with two sizes, and prints the size to order and its tasks.
 use stet_gown::*;
 
 fn main() -> Result<(), Box<dyn std::error::Error>> {
@@ -107,22 +132,73 @@ fn main() -> Result<(), Box<dyn std::error::Error>> {
 }
 ```
 
-- A chart gives the body that each size fits, and not the garment's own measurements.
-- Two sizes, cuts, seams or pieces of lace share a name if theirs differ only in the capitals A to Z, or in spaces at either end, as "side" and "Side " do. Such a gown is rejected. No other near copy is caught, so a seam that's entered again as "sides" has its fabric counted twice. Lace has to name its seam exactly.
-- The last argument is the bride's length. With `None`, no cut is chosen or charged.
-- A length seam is listed in `seams` with the others. It has only a `length` section, whose `take_in_limit_mm` limits shortening. Lace covers it at `Level::Length`, which is rejected on any other seam.
-- `spare_mm` is what a seam can add to the girth, counting both of its edges, or to the length. For a pair, it's for each of the two seams, while minutes are for both together.
-- Seams are chosen for the lowest price, counting the lace over them. `search_steps` limits that search, to about a tenth of a second for each size, or for each size in each cut that can reach her length. What counts is the number of entries in `seams`, so a pair counts once. Random gowns with up to ten entries took about 0.1 s or less for a whole chart of 20 sizes. The limit was reached for up to a tenth of the quotes with 12 entries, a quarter with 16, and most with 24. Such a quote still fits and has its true price, but its `is_cheapest` is false. It may cost hundreds of dollars more than it has to, and rank lower than it deserves. Those figures are for a bride with no length. With three cuts and two length seams, a call took three to four times as long. Trying again with more steps never gives a size a higher total.
-- The work outside the search isn't limited, and grows with the number of seams times the pieces of lace. With 1,000 seams and 3,000 pieces, it adds a tenth of a second for each size and cut.
+That program is in hosts/rust/examples, so you can run it and see what it prints:
+
+    cargo run --offline --quiet --manifest-path hosts/rust/Cargo.toml --example small_gown
+
+```text
+Order size 10 (Standard cut), for 32833 cents
+Fitting: pin the changes
+Open the side seams
+Let out the side seams at the waist: 10 mm left, 10 mm right
+Let out the side seams at the hip: 10 mm left, 10 mm right
+Close the side seams
+Fitting: mark the length
+Open the hem seam
+Shorten the gown at the hem seam: 30 mm
+Close the hem seam
+Fitting: try the finished gown
+```
+
+## Describe a gown
+A `Gown` has four lists, and each can be as long as you like. Measurements are in whole millimeters, prices are in cents, and the `Workroom`'s rates are in cents an hour. Millimeters and minutes are `u16`, and rates and surcharges are `u32`.
+
+**Sizes and cuts**
+- Each size in `chart` gives the body that it fits, and not the garment's own measurements. The chart needs at least one size.
+- Each of the `cuts`, such as Petite or Tall, gives the bride's length that it fits. Every size comes in every cut, with the same seams and spare fabric. A gown with no cuts can only be quoted for a bride who doesn't give her length.
+- A body measurement of zero is rejected, whether it's the bride's, a size's or a cut's.
+
+**Seams**
+- A girth seam has a `Section` at each of the bust, waist and hip where it can be altered. A length seam, such as a hem, is listed in `seams` too. It has only a `length` section, and can't be a pair.
+- `spare_mm` is what a section can add to the girth, counting both edges of the seam, or what it can add to the length.
+- `take_in_limit_mm` is the most that a section can be taken in or shortened. **A seam with no limit takes any measurement that's smaller than the gown, even one typed in centimeters.** The sample's hem has no limit, so a length of 148 in place of 1480 gets an ordinary quote to shorten the gown by 1,332 mm. Give each section a limit if you want such a slip to be refused.
+- `alter_minutes` is the time to move a section by any amount, once its seam is open.
+- A left seam and its right twin are one entry, with `is_pair` set. Its millimeters are for each of the two seams, and its minutes are for both together, even if only the left one moves.
+
+**Lace**
+- A piece lists in `covers` each place that can't be altered while it's on. Nothing checks that the list is complete, and a piece is left on for any place that it leaves out.
+- A place on a girth seam covers only the level that it names, on both sides of a pair. So lace that runs all along a seam has to list its bust, waist and hip. It may name any of the three, even where the seam has no section. Lace that names `Level::Length` on a girth seam is rejected.
+- A length seam is all one place, which lace covers at `Level::Length`. Any other level on that seam means the same.
+- A piece that lies on top of another has to come earlier in `lace`, and list all of the lower one's places too. Otherwise it may be left on, or go back first.
+
+**Names**
+- Within each list, the names have to differ by more than the capitals A to Z and spaces at either end. So a gown with seams named "side" and "Side " is rejected. No other near copy is caught, and a seam that's entered again as "sides" has its fabric counted twice.
+- Lace has to name its seam exactly.
+
+## How long a call takes
+The library searches for the seams that cost the least to alter, counting the lace over them. The argument `search_steps` limits that search. `DEFAULT_SEARCH_STEPS` allows about a tenth of a second for each size, or for each size in each cut that can reach the bride's length.
+
+If the search runs out of steps, the quote still fits and has its true price, but its `is_cheapest` is false. It may cost hundreds of dollars more than it has to, and rank lower than it deserves. Trying again with more steps never gives a size a higher total.
+
+What counts most is the number of entries in `seams`, where a pair counts once. These figures are for random gowns in 20 sizes, and a bride who gives no length:
+
+| Entries in `seams` | With the default steps |
+|-|-|
+| Up to 10 | The whole chart took about a tenth of a second, or less. |
+| 12 | Up to a tenth of the quotes ran out of steps. |
+| 16 | Up to a quarter ran out. |
+| 24 | Most ran out. |
+
+With three cuts and two length seams, a call took three to four times as long. Bands of lace that cover every seam make the search harder, and can use up its steps with only ten entries.
+
+The work outside the search isn't limited, and grows with the number of seams times the pieces of lace. With 1,000 seams and 3,000 pieces, it adds a tenth of a second for each size and cut.
 
 ## What's proved
-These hold for every answer that `advise` gives, however few steps the search has. The claims are in gown.stet, and their terms in src/rules.stet.
-
-The rules about lace go by the places that each piece lists in `covers`, and nothing checks that those are complete. A place on a girth seam covers only the level that it names, so lace that runs all along one has to list its bust, waist and hip. A piece that lies on top of another has to come earlier in `lace`, and list the lower one's places too. Otherwise it may be left on, or go back first.
+These hold for every answer that `advise` gives, however few steps the search has. They go by the gown as it's described, so lace only counts as lying over the places that it lists.
 
 **The sizes**
 - Each size is listed once. It's refused if all of the seams together can't make up the difference at a girth (the bust, waist or hip), or if no cut is within the leeway or can be altered to her length. Otherwise it's ranked.
-- A refusal gives the millimeters needed and available at each girth that can't be reached. If no cut can reach her length, it ends with those figures for the cut that misses by the least, or the earlier of two that tie.
+- A refusal gives the millimeters needed and available at each girth that can't be reached. If no cut can reach her length, it ends with those figures for the cut that misses by the least once the seams have moved as far as they can, or the earlier of two that tie.
 - A quote has one of the gown's cuts if the bride gave her length, and none otherwise. Its total is its tasks' price plus the surcharges of its size and its cut.
 - No quote is ranked ahead of a lower total. At the same total, the size with fewer millimeters to change comes first, then the one that's let out and lengthened less, and then the earlier in the chart.
 - Each size is quoted in the cut for which the search found the lowest total. A tie goes by millimeters, as it does for sizes, then to the cut that's nearer her length, even within the leeway, and then to the earlier cut. `is_cheapest` is true only if the search reported that it finished in every cut that can reach her length.
@@ -155,9 +231,19 @@ The rules about lace go by the places that each piece lists in `covers`, and not
 It's also proved that no call runs forever.
 
 ## What's only tested or checked
+None of these is proved.
+
 - **That the chosen seams are the cheapest,** when `is_cheapest` says so. That's tested against a model that tries every set in every cut, on random gowns of up to seven girth seams, three length seams, three cuts and eight pieces of lace, with small, lifelike and very large prices. The ranking and the choice of cut are proved of the prices that are quoted, so that the first size and its cut are the cheapest possible rests on this test too.
 - **That more steps never raise a size's total.** That's tested on the same random gowns, by doubling the steps until every search finishes.
-- **The words** of a refusal, a `BadGown` or any task but marking the length, and which mistake a `BadGown` names.
+- **Which of two equally cheap sets of seams is chosen.** That's tested on a few examples.
+- **The words** of a refusal, a `BadGown` or any task but marking the length. Those are tested, and so is which mistake a `BadGown` names.
 - **That no measurement is zero, and no length seam is a pair or changes a girth.** That's checked on every call, and Rust gets a `stet::Error::Call` with the reason.
-- **How long a call takes,** and the Rust caller. The timings above were measured by hand.
+- **The Rust caller,** and the examples on this page. Tests run them and compare what they print.
+- **How long a call takes.** The timings above were measured by hand.
 - **That a call never panics.** Some indexes and sums are still checked at run time, and tests with the largest number in every field trip none of them. A sum of prices does overflow with a million pieces of lace, each at the largest minutes and rate. Rust then gets an error and no advice.
+
+## Change it
+gown.stet has `advise` and the claims that are proved of it, and src/ has a module for each of its jobs. The claims' terms are in src/rules.stet and src/rules/, and the lemmas that help to prove them are in src/proofs/. The Stet tests are in tests/ and src/search.tests, and the Rust tests are in hosts/rust/tests/. NOTES.md has the rules that a change has to keep. These two commands check everything:
+
+    stet prove --thorough
+    stet test --thorough --scripts
